@@ -1,0 +1,128 @@
+// The tasks and their prerequisites. Only this module can change a TaskList, so its rules hold for
+// every command.
+import time { Date }
+import ./calendar { Estimate }
+
+pub type Number = Int where it >= 1
+pub type Count = Int where it >= 0
+
+pub type Title = Text
+  where not it.is_blank(), "can't be blank",
+    not it.char_list().any(c => c.is_unsafe_to_print()), "has to be one line of printable text"
+
+pub data Task {
+  title: Title,
+  estimate: Estimate,
+  due: Date? = none,
+  hidden_until: Date? = none,  // This is the first day on which it's shown.
+  needs: List<Number> = [],    // Its prerequisites, including those that are done.
+  is_done: Bool = false,
+}
+
+pub type Tasks = Map<Number, Task>
+
+pub type Refusal =
+  | no_such_task(Number)
+  | circle(List<Number>)  // Each of these tasks would need the next, and the last the first.
+  | out_of_numbers
+
+pub fn Refusal.message(self) -> Text {
+  match self {
+    :no_such_task(number) => "there's no task #{number}"
+    :circle(numbers) => {
+      links = (numbers + [numbers[0]]).map(number => "#{number}").join(" needs ")
+      "prerequisites can't go in a circle: {links}"
+    }
+    :out_of_numbers => "every task number has been used"
+  }
+}
+
+// `tasks` is kept with each task after its prerequisites, which no circle would allow.
+// `last_number` is the highest number that was ever given out.
+pub type TaskList { pub readonly tasks: Tasks, pub readonly last_number: Count }
+  claim is_in_dependency_order(@tasks)
+  claim every number, _ in @tasks { number <= @last_number }
+  claim every method { @last_number >= old @last_number }
+
+pub spec fn is_in_dependency_order(tasks: Tasks) -> Bool {
+  every at in 0..tasks.size {
+    every needed in tasks.value_at(at).needs {
+      tasks.position(needed) is some(place) and place < at
+    }
+  }
+}
+
+pub fn TaskList.new() -> TaskList { TaskList { tasks: Map(), last_number: 0 } }
+
+pub fn TaskList.get(self, number: Number) -> Task {
+  @tasks.get(number) else fail Refusal.no_such_task(number)
+}
+
+pub fn TaskList.add(edit self, task: Task) -> Number {
+  claim if succeeds { result > old @last_number and @tasks.get(result) == task }
+  claim if fails { identical(self, old self) }
+
+  number = @last_number.checked_add(1) else fail Refusal.out_of_numbers
+  if task.needs.has(number) { fail Refusal.no_such_task(number) }
+  var tasks = copy @tasks
+  tasks[number] = task
+  @tasks = in_dependency_order(tasks)
+  @last_number = number
+  number
+}
+
+pub fn TaskList.replace(edit self, number: Number, task: Task) {
+  claim if succeeds { (old @tasks).has(number) and @tasks.get(number) == task }
+  claim if fails { identical(self, old self) }
+
+  if not @tasks.has(number) { fail Refusal.no_such_task(number) }
+  var tasks = copy @tasks
+  tasks[number] = task
+  @tasks = in_dependency_order(tasks)
+}
+
+// Whatever needed the task no longer does.
+pub fn TaskList.remove(edit self, number: Number) {
+  claim if succeeds { not @tasks.has(number) }
+
+  if not @tasks.has(number) { fail Refusal.no_such_task(number) }
+  var tasks = @tasks.filter((other, _) => other != number)
+  for _, edit task in tasks { task.needs.retain(needed => needed != number) }
+  @tasks = in_dependency_order(tasks)
+}
+
+// Returns the same tasks, each after its prerequisites. Fails if a prerequisite is missing, or if
+// there's a circle.
+fn in_dependency_order(tasks: Tasks) -> Tasks {
+  claim if succeeds { result == tasks and is_in_dependency_order(result) }
+
+  var ordered: Tasks = Map()
+  for start, _ in tasks {
+    invariant is_in_dependency_order(ordered) and is_part_of(ordered, tasks)
+    invariant every number, _ in tasks { _rest.has(number) or ordered.has(number) }
+
+    // Each task on the path needs the next.
+    var path: List<Number> = [start]
+    spec placed_before = ordered
+    while path.last() is some(number) {
+      invariant is_in_dependency_order(ordered) and is_part_of(ordered, tasks)
+      invariant is_part_of(placed_before, ordered)
+      invariant ordered.has(start) or path.first() == start
+
+      task = tasks.get(number) else fail Refusal.no_such_task(number)
+      if task.needs.first_where(needed => not ordered.has(needed)) is some(unplaced) {
+        if path.find(unplaced) is some(at) { fail Refusal.circle(copy path[at..]) }
+        path.push(unplaced)
+      } else {
+        if not ordered.has(number) { ordered[number] = task }
+        _ = path.pop()
+      }
+    }
+  }
+
+  ordered
+}
+
+spec fn is_part_of(part: Tasks, whole: Tasks) -> Bool {
+  every number, task in part { whole.get(number) == task }
+}
