@@ -1,5 +1,6 @@
 // The tasks and their prerequisites. Only this module can change a TaskList, so its rules hold for
 // every command.
+import json { Json }
 import time { Date }
 import ./calendar { Estimate }
 
@@ -44,6 +45,9 @@ pub type TaskList { pub readonly tasks: Tasks, pub readonly last_number: Count }
   claim every number, _ in @tasks { number <= @last_number }
   claim every method { @last_number >= old @last_number }
 
+// Reading tests those claims, so a file with a circle in it is refused.
+pub TaskList is Json
+
 pub spec fn is_in_dependency_order(tasks: Tasks) -> Bool {
   every at in 0..tasks.size {
     every needed in tasks.value_at(at).needs {
@@ -57,6 +61,8 @@ pub fn TaskList.new() -> TaskList { TaskList { tasks: Map(), last_number: 0 } }
 pub fn TaskList.get(self, number: Number) -> Task {
   @tasks.get(number) else fail Refusal.no_such_task(number)
 }
+
+pub fn TaskList.numbers(self) -> List<Number> { @tasks.keys().sorted() }
 
 pub fn TaskList.add(edit self, task: Task) -> Number {
   claim if succeeds { result > old @last_number and @tasks.get(result) == task }
