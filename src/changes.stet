@@ -1,4 +1,4 @@
-// The commands that change tasks. Each returns the line that confirms it.
+// The commands that change tasks. Each returns the text that confirms it.
 import cli
 import time { Date }
 import unicode
@@ -7,6 +7,16 @@ import ./task_list { Number, Task, TaskList, Title }
 
 // Something on the command line can't be understood.
 pub data BadValue { message: Text }
+
+pub type Refusal = already_done(Number) | not_done(Number) | not_needed(by: Number, other: Number)
+
+pub fn Refusal.message(self) -> Text {
+  match self {
+    :already_done(number) => "#{number} is already done"
+    :not_done(number) => "#{number} isn't done"
+    :not_needed(number, other) => "#{number} doesn't need #{other}"
+  }
+}
 
 pub data AddOptions {
   estimate: Text = "1h",  // how long it takes, such as 30m, 2h or 3d (a day is 8h)
@@ -33,6 +43,76 @@ pub fn add(edit list: TaskList, words: [Text], options: AddOptions, today: Date)
   number = list.add(task)
   block(edit list, number, options.blocks)
   "Added #{number} {task.title}"
+}
+
+pub data EditOptions {
+  title: Text?,             // a new title
+  estimate: Text?,          // how long it takes, such as 30m, 2h or 3d (a day is 8h)
+  due: Text?,               // the last day to finish it, or none
+  hide_until: Text?,        // the first day to show it, or none
+  needs: List<Number>,      // add a task that has to be done first
+  drop_need: List<Number>,  // stop waiting for a task
+  blocks: List<Number>,     // make another task wait for this one
+}
+
+pub EditOptions is cli.Cli {
+  title as "-t --title TITLE"
+  estimate as "-e --estimate TIME"
+  due as "-d --due DATE"
+  hide_until as "--hide-until DATE"
+  needs as "--needs NUMBER"
+  drop_need as "--drop-need NUMBER"
+  blocks as "--blocks NUMBER"
+}
+
+pub fn revise(edit list: TaskList, number: Number, options: EditOptions, today: Date) -> Text {
+  var task = list.get(number)
+  if options.title is some(title) { task.title = read_title(title) }
+  if options.estimate is some(estimate) { task.estimate = read_estimate(estimate) }
+  if options.due is some(due) { task.due = read_date(due, today) }
+  if options.hide_until is some(until) { task.hidden_until = read_date(until, today) }
+
+  for dropped in options.drop_need {
+    if not task.needs.has(dropped) { fail Refusal.not_needed(number, dropped) }
+  }
+
+  task.needs.retain(needed => not options.drop_need.has(needed))
+  for needed in options.needs { task.needs.push_unique(needed) }
+
+  list.replace(number, task)
+  block(edit list, number, options.blocks)
+  "Edited #{number} {task.title}"
+}
+
+pub fn finish(edit list: TaskList, numbers: [Number]) -> Text {
+  for_each_task(numbers, "Finished", number => {
+    task = list.get(number)
+    if task.is_done { fail Refusal.already_done(number) }
+    list.replace(number, Task { ..task, is_done: true })
+    task.title
+  })
+}
+
+pub fn reopen(edit list: TaskList, numbers: [Number]) -> Text {
+  for_each_task(numbers, "Reopened", number => {
+    task = list.get(number)
+    if not task.is_done { fail Refusal.not_done(number) }
+    list.replace(number, Task { ..task, is_done: false })
+    task.title
+  })
+}
+
+pub fn delete(edit list: TaskList, numbers: [Number]) -> Text {
+  for_each_task(numbers, "Deleted", number => {
+    task = list.get(number)
+    list.remove(number)
+    task.title
+  })
+}
+
+// Calls `change` once for each task, even if it's named twice. That returns the task's title.
+fn for_each_task<E>(numbers: [Number], verb: Str, change: fn(Number) -> Title fails E) -> Text {
+  Set.of(numbers).map(number => "{verb} #{number} {change(number)}").join("\n")
 }
 
 fn block(edit list: TaskList, blocker: Number, waiting: [Number]) {

@@ -7,7 +7,7 @@ import time { Date }
 import zone
 import ./changes
 import ./storage
-import ./task_list
+import ./task_list { Number, TaskList }
 import ./views
 
 // A task list that passes deadlines back through prerequisites.
@@ -15,10 +15,21 @@ data Options { command: Command }
 Options is cli.Cli { command as "COMMAND" }
 
 type Command =
-  | add(title: Words, changes.AddOptions)  // add a task
-  | list                                   // list the open tasks
+  | add(title: Words, changes.AddOptions)        // add a task
+  | revise(number: Number, changes.EditOptions)  // change a task or its prerequisites
+  | done(number: Numbers)                        // mark tasks as done
+  | reopen(number: Numbers)                      // mark tasks as not done
+  | delete(number: Numbers)                      // delete tasks
+  | list(ListOptions)                            // list the open tasks
+
+Command is cli.Cli { revise as "edit" }
+
+data ListOptions {
+  done: Bool,  // list the finished tasks instead
+}
 
 type Words = List<Text> where it.size > 0
+type Numbers = List<Number> where it.size > 0
 
 const refused: u8 = 1
 const bad_usage: u8 = 2
@@ -30,14 +41,21 @@ fn run(options: Options) {
   folder = storage.folder()
   today = local_date()
   output = match options.command {
-    :add(words, details) => storage.update(
-      folder,
-      (edit state) => changes.add(edit state.list, words, details, today) + "\n",
-    )
-    :list => views.listing(storage.load(folder).list, today)
+    :add(words, details) =>
+      change(folder, (edit list) => changes.add(edit list, words, details, today))
+    :revise(number, details) =>
+      change(folder, (edit list) => changes.revise(edit list, number, details, today))
+    :done(numbers) => change(folder, (edit list) => changes.finish(edit list, numbers))
+    :reopen(numbers) => change(folder, (edit list) => changes.reopen(edit list, numbers))
+    :delete(numbers) => change(folder, (edit list) => changes.delete(edit list, numbers))
+    :list(which) => views.listing(storage.load(folder).list, which.done, today)
   }
 
   Console.print(output.trim_suffix("\n"))
+}
+
+fn change<E>(folder: Path, command: fn(edit TaskList) -> Text fails E) -> Text {
+  storage.update(folder, (edit state) => command(edit state.list))
 }
 
 fn report(exit_code: u8, message: Str) -> u8 {
@@ -49,6 +67,7 @@ fn main() -> u8 {
   run(options) catch e {
     return match e {
       task_list.Refusal(refusal) => report(refused, refusal.message())
+      changes.Refusal(refusal) => report(refused, refusal.message())
       changes.BadValue(bad) => report(bad_usage, bad.message)
       settings.Invalid(setting) => report(bad_usage, "{setting}")
       zone.UnknownZone(unknown) => report(bad_usage, "{unknown}")

@@ -30,12 +30,12 @@ fn expect_refusal(arguments: Str, exit_code: Int, message: Str) {
 
 test "tasks are added and listed" with scenarios {
   with_tool(() => {
-    expect next("list") == "There are no tasks."
+    expect next("list") == "There are no open tasks."
     expect next("add Write the docs") == "Added #1 Write the docs"
     expect next("add Ship -e 2d --due fri --needs 1") == "Added #2 Ship"
     expect next("list") == """
-      #1  Write the docs  1h
-      #2  Ship            2d  due Fri 2027-01-08
+      #1  Write the docs  1h  ready
+      #2  Ship            2d  waits for #1; due Fri 2027-01-08
       """
   })
 }
@@ -62,10 +62,44 @@ test "a task that can't be added changes nothing" with scenarios {
   })
 }
 
+test "an edit changes just what it names" with scenarios {
+  with_tool(() => {
+    _ = next("add One -d fri")
+    _ = next("add Two -e 3h -d fri --needs 1")
+    expect next("edit 2 --drop-need 1 --blocks 1 --hide-until tomorrow") == "Edited #2 Two"
+    expect next("edit 1 -t First -e 30m -d none") == "Edited #1 First"
+    expect next("list") == """
+      #1  First  30m  waits for #2
+      #2  Two    3h   hidden until tomorrow; due Fri 2027-01-08
+      """
+    expect_refusal(
+      "edit 2 -t New --needs 1",
+      1,
+      "prerequisites can't go in a circle: #2 needs #1 needs #2",
+    )
+    expect_refusal("edit 2 --drop-need 1", 1, "#2 doesn't need #1")
+  })
+}
+
+test "tasks are finished, reopened and deleted, all or none" with scenarios {
+  with_tool(() => {
+    _ = next("add One")
+    _ = next("add Two")
+    expect_refusal("done 1 9", 1, "there's no task #9")
+    expect next("done 2 1 2") == "Finished #2 Two\nFinished #1 One"
+    expect_refusal("done 1", 1, "#1 is already done")
+    expect next("reopen 2") == "Reopened #2 Two"
+    expect_refusal("reopen 2", 1, "#2 isn't done")
+    expect next("list --done") == "#1  One  1h  done"
+    expect next("delete 2") == "Deleted #2 Two"
+    expect next("add Three") == "Added #3 Three"
+  })
+}
+
 test "today is the date in the user's time zone" with scenarios {
   with_tool(() => {
     _ = next("TZ=NZDT-13 add Call --due today")
-    expect next("list") == "#1  Call  1h  due tomorrow"
+    expect next("list") == "#1  Call  1h  ready; due tomorrow"
   })
 }
 
@@ -101,6 +135,8 @@ test "a damaged file is reported, and never overwritten" with scenarios {
 table Concurrent | arguments: Str {
   add            | "add Two"
   add_blocker    | "add Three --blocks 1"
+  done           | "done 1"
+  delete         | "delete 1"
   list           | "list"
 }
 

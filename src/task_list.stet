@@ -20,6 +20,10 @@ pub data Task {
   is_done: Bool = false,
 }
 
+pub fn Task.is_hidden(self, today: Date) -> Bool {
+  @hidden_until is some(first_day) and today < first_day
+}
+
 pub type Tasks = Map<Number, Task>
 
 pub type Refusal =
@@ -63,6 +67,11 @@ pub fn TaskList.get(self, number: Number) -> Task {
 }
 
 pub fn TaskList.numbers(self) -> List<Number> { @tasks.keys().sorted() }
+
+// Returns the task's prerequisites that aren't done yet.
+pub fn TaskList.blockers(self, task: Task) -> List<Number> {
+  task.needs.filter(needed => not @tasks[needed].is_done).sorted()
+}
 
 pub fn TaskList.add(edit self, task: Task) -> Number {
   claim if succeeds { result > old @last_number and @tasks.get(result) == task }
