@@ -14,3 +14,8 @@ pub fn list_of(tasks: [Task]) -> TaskList {
 
 // Returns a task that takes an hour.
 pub fn needing(needs: List<Number>) -> Task { Task { title: "Task", estimate: 60, needs } }
+
+// Returns a task that takes whole days, and may be due on a day in January.
+pub fn taking(days: Int, needs: List<Number> = [], due: Int? = none) -> Task {
+  Task { title: "Task", estimate: days * 480, needs, due: due.map(day => january(day)) }
+}
