@@ -73,6 +73,14 @@ pub fn TaskList.blockers(self, task: Task) -> List<Number> {
   task.needs.filter(needed => not @tasks[needed].is_done).sorted()
 }
 
+pub fn TaskList.is_blocked(self, task: Task) -> Bool {
+  task.needs.any(needed => not @tasks[needed].is_done)
+}
+
+pub fn TaskList.is_ready(self, task: Task, today: Date) -> Bool {
+  not task.is_done and not task.is_hidden(today) and not @is_blocked(task)
+}
+
 pub fn TaskList.add(edit self, task: Task) -> Number {
   claim if succeeds { result > old @last_number and @tasks.get(result) == task }
   claim if fails { identical(self, old self) }

@@ -1,0 +1,86 @@
+// Chooses the tasks that can be started today, and puts them in order.
+import graph
+import time { Date }
+import ./deadlines { Deadline, Deadlines }
+import ./task_list { Number, TaskList, Tasks }
+
+pub data Choice {
+  number: Number,
+  deadline: Deadline?,
+  held_up: Size,  // How many open tasks wait on this one, directly or through others.
+  estimate: Int,
+}
+
+pub fn rank(list: TaskList, deadlines: Deadlines, today: Date) -> List<Choice> {
+  // Just the tasks that are ready are recommended.
+  claim every choice in result { can_start(list.tasks, choice.number, today) }
+  claim every number, _ in list.tasks {
+    if can_start(list.tasks, number, today) { result.any(choice => choice.number == number) }
+  }
+
+  // No task comes after one that's less urgent.
+  claim every later in 0..result.size {
+    every earlier in 0..later {
+      is_as_urgent(deadlines, result[earlier].number, result[later].number)
+    }
+  }
+
+  waiting = waiting_on(list)
+  choices = list.tasks.keys()
+    .filter(number => list.is_ready(list.tasks[number], today))
+    .map(number => Choice {
+      number,
+      deadline: deadlines.get(number),
+      held_up: held_up_by(number, waiting).size,
+      estimate: list.tasks[number].estimate,
+    })
+
+  choices.sorted_by(choice => choice.sort_key())
+}
+
+// `advantage_over` puts this order into words, so change the two together.
+fn Choice.sort_key(self) -> (Bool, Int, Int, Int, Int) {
+  (@deadline is none, @deadline?.start_by else 0, -@held_up, @estimate, @number)
+}
+
+pub type Advantage = has_deadline | starts_sooner | holds_up_more | is_quicker | is_older
+
+// Says why this choice is ranked above a lower one.
+pub fn Choice.advantage_over(self, lower: Choice) -> Advantage {
+  if @deadline is not none and lower.deadline is none { return :has_deadline }
+  if @deadline?.start_by != lower.deadline?.start_by { return :starts_sooner }
+  if @held_up != lower.held_up { return :holds_up_more }
+  if @estimate != lower.estimate { :is_quicker } else { :is_older }
+}
+
+// For each task, the open tasks that need it directly.
+pub type Waiting = Map<Number, List<Number>>
+
+pub fn waiting_on(list: TaskList) -> Waiting {
+  var waiting: Waiting = Map()
+  for number, task in list.tasks {
+    if task.is_done { continue }
+    for needed in task.needs { waiting.get_or_insert(needed, []).push(number) }
+  }
+
+  waiting
+}
+
+pub fn held_up_by(number: Number, waiting: Waiting) -> Set<Number> {
+  graph.reachable(waiting.get(number) else [], each => waiting.get(each) else [])
+}
+
+spec fn can_start(tasks: Tasks, number: Number, today: Date) -> Bool {
+  task = tasks.get(number) else return false
+  if task.hidden_until is some(first_day) and today < first_day { return false }
+  not task.is_done and every needed in task.needs {
+    tasks.get(needed) is some(prerequisite) and prerequisite.is_done
+  }
+}
+
+// Urgency is the latest time that a task can start. One with no deadline is the least urgent.
+pub spec fn is_as_urgent(deadlines: Deadlines, first: Number, second: Number) -> Bool {
+  if deadlines.get(second) is some(limit) {
+    deadlines.get(first) is some(own) and own.start_by <= limit.start_by
+  }
+}
