@@ -1,0 +1,35 @@
+// What the rules about single prerequisites mean for a chain of any length. None of this runs.
+import ./deadlines
+import ./ranking { is_as_urgent }
+import ./task_list { Number, TaskList, Tasks }
+
+// Each task in the chain needs the next.
+spec fn is_chain(tasks: Tasks, chain: [Number]) -> Bool {
+  chain.size >= 2 and every at in 1..chain.size {
+    tasks.get(chain[at - 1]) is some(task) and task.needs.has(chain[at])
+  }
+}
+
+pub proof fn no_task_waits_on_itself(list: TaskList, chain: [Number]) {
+  require is_chain(list.tasks, chain)
+  claim chain[0] != chain[chain.size - 1]
+
+  chains_lead_backward(list, chain)
+}
+
+proof fn chains_lead_backward(list: TaskList, chain: [Number]) {
+  require is_chain(list.tasks, chain)
+  claim list.tasks.position(chain[0]) is some(first)
+    and list.tasks.position(chain[chain.size - 1]) is some(last)
+    and last < first
+
+  if chain.size > 2 { chains_lead_backward(list, chain[1..]) }
+}
+
+pub proof fn a_prerequisite_is_at_least_as_urgent(list: TaskList, chain: [Number]) {
+  require is_chain(list.tasks, chain)
+  require every number in chain { list.tasks.get(number) is some(task) and not task.is_done }
+  claim is_as_urgent(deadlines.work_out(list), chain[chain.size - 1], chain[0])
+
+  if chain.size > 2 { a_prerequisite_is_at_least_as_urgent(list, chain[1..]) }
+}
