@@ -1,0 +1,36 @@
+// What follows from the tasks on a given day.
+import time { Date }
+import ./calendar { end_of, starting_day }
+import ./deadlines { Deadlines }
+import ./forecast { Finishes }
+import ./task_list { Number, TaskList }
+
+pub type Plan {
+  pub readonly list: TaskList,
+  pub readonly today: Date,
+  pub readonly deadlines: Deadlines,
+  pub readonly finishes: Finishes,
+}
+
+pub fn Plan.new(take list: TaskList, today: Date) -> Plan {
+  Plan {
+    deadlines: deadlines.work_out(list),
+    finishes: forecast.soonest_finishes(list, today),
+    list,
+    today,
+  }
+}
+
+// The task will miss its own due date, even if it and all that it needs start as soon as they can.
+pub fn Plan.is_doomed(self, number: Number) -> Bool {
+  @list.tasks[number].due is some(due)
+    and @finishes.get(number) is some(finish)
+    and finish > end_of(due)
+}
+
+// The task is ready, and tomorrow is too late to start it.
+pub fn Plan.is_urgent(self, number: Number) -> Bool {
+  @list.is_ready(@list.tasks[number], @today)
+    and @deadlines.get(number) is some(deadline)
+    and starting_day(deadline.start_by) <= @today.day_number()
+}
