@@ -6,13 +6,19 @@ import system
 import time { Date }
 import zone
 import ./changes
+import ./plan { Plan }
 import ./storage
 import ./task_list { Number, TaskList }
 import ./views
 
-// A task list that passes deadlines back through prerequisites.
-data Options { command: Command }
-Options is cli.Cli { command as "COMMAND" }
+// A task list that passes deadlines back through prerequisites. With no command, it says what to
+// do next.
+data Options {
+  top: Top = 10,  // how many tasks to recommend
+  command: Command?,
+}
+
+Options is cli.Cli { top as "-n --top COUNT", command as "COMMAND" }
 
 type Command =
   | add(title: Words, changes.AddOptions)        // add a task
@@ -28,6 +34,7 @@ data ListOptions {
   done: Bool,  // list the finished tasks instead
 }
 
+type Top = Size where it >= 1
 type Words = List<Text> where it.size > 0
 type Numbers = List<Number> where it.size > 0
 
@@ -40,7 +47,8 @@ fn local_date() -> Date { zone.local(system.time_zone()).to_local(Clock.now()).d
 fn run(options: Options) {
   folder = storage.folder()
   today = local_date()
-  output = match options.command {
+  command = options.command else return start_session(folder, today, options.top)
+  output = match command {
     :add(words, details) =>
       change(folder, (edit list) => changes.add(edit list, words, details, today))
     :revise(number, details) =>
@@ -52,6 +60,10 @@ fn run(options: Options) {
   }
 
   Console.print(output.trim_suffix("\n"))
+}
+
+fn start_session(folder: Path, today: Date, top: Top) {
+  io.write_stdout(views.recommendations(Plan.new(storage.load(folder).list, today), top))
 }
 
 fn change<E>(folder: Path, command: fn(edit TaskList) -> Text fails E) -> Text {

@@ -96,6 +96,37 @@ test "tasks are finished, reopened and deleted, all or none" with scenarios {
   })
 }
 
+fn add_release_tasks() {
+  _ = next("add Get a key -e 30m")
+  _ = next("add Build sync -e 3d --needs 1")
+  _ = next("add Ship -e 1d --needs 2 --due 2027-01-12")
+  _ = next("add Pay rent -e 15m --due 2027-01-11")
+  _ = next("add Tidy desk")
+  _ = next("add Renew domain --hide-until 2027-01-09")
+}
+
+test "ready tasks are ranked, each with its reason" with scenarios {
+  with_tool(() => {
+    expect next("") == "Nothing is ready.\n\n0 ready, 0 blocked, 0 hidden."
+    add_release_tasks()
+    expect next("") == """
+      Do next:
+      1.  #1  Get a key  30m  start by Fri 2027-01-08 for #3 Ship, due Tue 2027-01-12; holds up 2 tasks
+      2.  #4  Pay rent   15m  start by Mon 2027-01-11, due Mon 2027-01-11
+      3.  #5  Tidy desk  1h   no deadline
+
+      3 ready, 2 blocked, 1 hidden.
+      """
+    move_clock(3 * 24h)
+    expect next("-n 1").ends_with("""
+      Do next:
+      1.  #1  Get a key  30m  1 day behind for #3 Ship, due Tue 2027-01-12; holds up 2 tasks
+
+      4 ready, 2 blocked, 0 hidden. Can't be on time: #3.
+      """)
+  })
+}
+
 test "today is the date in the user's time zone" with scenarios {
   with_tool(() => {
     _ = next("TZ=NZDT-13 add Call --due today")
