@@ -26,6 +26,7 @@ type Command =
   | done(number: Numbers)                        // mark tasks as done
   | reopen(number: Numbers)                      // mark tasks as not done
   | delete(number: Numbers)                      // delete tasks
+  | why(number: Number)                          // explain a task's rank and deadline
   | list(ListOptions)                            // list the open tasks
 
 Command is cli.Cli { revise as "edit" }
@@ -56,6 +57,7 @@ fn run(options: Options) {
     :done(numbers) => change(folder, (edit list) => changes.finish(edit list, numbers))
     :reopen(numbers) => change(folder, (edit list) => changes.reopen(edit list, numbers))
     :delete(numbers) => change(folder, (edit list) => changes.delete(edit list, numbers))
+    :why(number) => views.explanation(Plan.new(storage.load(folder).list, today), number)
     :list(which) => views.listing(storage.load(folder).list, which.done, today)
   }
 

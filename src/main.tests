@@ -127,6 +127,48 @@ test "ready tasks are ranked, each with its reason" with scenarios {
   })
 }
 
+test "why traces a deadline, and compares a task with its neighbors" with scenarios {
+  with_tool(() => {
+    add_release_tasks()
+    expect next("why 1") == """
+      #1 Get a key
+      Takes 30m; ready.
+      Holds up #2, #3.
+      Can be finished today at the soonest.
+
+      Ranked 1 of 3.
+      Above #4, because this one has to start sooner.
+
+      Where its deadline comes from:
+      #1  Get a key   30m  start by Fri 2027-01-08, to make way for #2
+      #2  Build sync  3d   start by Sat 2027-01-09, to make way for #3
+      #3  Ship        1d   start by Tue 2027-01-12, due Tue 2027-01-12
+      """
+    expect next("why 5").ends_with(
+      "Ranked 3 of 3.\nBelow #4, because that one has a deadline.\n\nNo due date depends on it."
+    )
+    expect_refusal("why 9", 1, "there's no task #9")
+  })
+}
+
+test "why gives no rank to a task that's blocked or done" with scenarios {
+  with_tool(() => {
+    add_release_tasks()
+    _ = next("done 1")
+    _ = next("edit 3 --due fri")
+    expect next("why 1") == "#1 Get a key\nTakes 30m; done."
+    expect next("why 3") == """
+      #3 Ship
+      Takes 1d; waits for #2; due Fri 2027-01-08.
+      Needs #2.
+      Can be finished Sat 2027-01-09 at the soonest, which is too late.
+
+      Where its deadline comes from:
+      #3  Ship  1d  start by Fri 2027-01-08, due Fri 2027-01-08
+      """
+  })
+}
+
 test "today is the date in the user's time zone" with scenarios {
   with_tool(() => {
     _ = next("TZ=NZDT-13 add Call --due today")

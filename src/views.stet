@@ -1,10 +1,10 @@
 // The text of the commands that only look at tasks.
 import time { Date }
 import unicode
-import ./calendar { date_text, day_text, estimate_text, starting_day }
+import ./calendar { date_text, day_text, estimate_text, finishing_day, starting_day }
 import ./deadlines { Deadline }
 import ./plan { Plan }
-import ./ranking { Choice }
+import ./ranking { Advantage, Choice }
 import ./task_list { Number, Task, TaskList }
 
 // The first `count` of the tasks that are ready, each with its reason, and a line about the rest.
@@ -60,6 +60,79 @@ fn summary(plan: Plan, ready: Size) -> Text {
   counts = "{ready} ready, {open - ready - hidden} blocked, {hidden} hidden."
   doomed = plan.list.numbers().filter(number => plan.is_doomed(number))
   if doomed.is_empty() { counts } else { "{counts} Can't be on time: {numbers_text(doomed)}." }
+}
+
+// All that's known about one task: its place in the ranking, and where its deadline comes from.
+pub fn explanation(plan: Plan, number: Number) -> Text {
+  task = plan.list.get(number)
+  var text = "#{number} {task.title}\n"
+  text.add(
+    "Takes {estimate_text(task.estimate)}; {status(plan.list, task, plan.today).join("; ")}.\n"
+  )
+  if not task.needs.is_empty() { text.add("Needs {numbers_text(task.needs.sorted())}.\n") }
+  if task.is_done { return text }
+
+  held_up = ranking.held_up_by(number, ranking.waiting_on(plan.list)).keys().sorted()
+  if not held_up.is_empty() { text.add("Holds up {numbers_text(held_up)}.\n") }
+
+  too_late = if plan.is_doomed(number) { ", which is too late" } else { "" }
+  text.add("Can be finished {soonest_text(plan, number)}{too_late}.\n")
+  text + place_text(plan, number) + chain_text(plan, number)
+}
+
+fn soonest_text(plan: Plan, number: Number) -> Text {
+  "{day_text(finishing_day(plan.finishes[number]), plan.today)} at the soonest"
+}
+
+// Compares a task with its neighbors in the ranking. One that isn't ready has no place there.
+fn place_text(plan: Plan, number: Number) -> Text {
+  choices = ranking.rank(plan.list, plan.deadlines, plan.today)
+  at = choices.find_where(choice => choice.number == number) else return ""
+  var text = "\nRanked {at + 1} of {choices.size}.\n"
+  if at > 0 {
+    above = choices[at - 1]
+    text.add(
+      "Below #{above.number}, because that one {advantage_text(above.advantage_over(choices[at]))}.\n"
+    )
+  }
+
+  if choices.get(at + 1) is some(below) {
+    text.add(
+      "Above #{below.number}, because this one {advantage_text(choices[at].advantage_over(below))}.\n"
+    )
+  }
+
+  text
+}
+
+table advantage_text(advantage: Advantage) -> Str {
+  :has_deadline  => "has a deadline"
+  :starts_sooner => "has to start sooner"
+  :holds_up_more => "is as urgent, and holds up more tasks"
+  :is_quicker    => "is as urgent, holds up as many tasks, and is quicker"
+  :is_older      => "is equal in every other way, and was added first"
+}
+
+// Follows a task's deadline to the due date that it comes from.
+fn chain_text(plan: Plan, number: Number) -> Text {
+  if not plan.deadlines.has(number) { return "\nNo due date depends on it.\n" }
+
+  var rows = List<List<Text>>(), link: Number? = number
+  while link is some(current) {
+    task = plan.list.tasks[current]
+    deadline = plan.deadlines[current]
+    latest = day_text(starting_day(deadline.start_by), plan.today)
+    cause = if deadline.via is some(waiting) {
+      ", to make way for #{waiting}"
+    } else {
+      goal_text(plan, deadline)
+    }
+
+    rows.push(["#{current}", task.title, estimate_text(task.estimate), "start by {latest}{cause}"])
+    link = deadline.via
+  }
+
+  "\nWhere its deadline comes from:\n" + unicode.format_table(rows, [:right])
 }
 
 pub fn listing(list: TaskList, lists_done: Bool, today: Date) -> Text {
