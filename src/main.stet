@@ -7,6 +7,7 @@ import time { Date }
 import zone
 import ./changes
 import ./plan { Plan }
+import ./state
 import ./storage
 import ./task_list { Number, TaskList }
 import ./views
@@ -21,13 +22,14 @@ data Options {
 Options is cli.Cli { top as "-n --top COUNT", command as "COMMAND" }
 
 type Command =
-  | add(title: Words, changes.AddOptions)        // add a task
+  | add(title: Words, changes.AddOptions)  // add a task
   | revise(number: Number, changes.EditOptions)  // change a task or its prerequisites
-  | done(number: Numbers)                        // mark tasks as done
-  | reopen(number: Numbers)                      // mark tasks as not done
-  | delete(number: Numbers)                      // delete tasks
-  | why(number: Number)                          // explain a task's rank and deadline
-  | list(ListOptions)                            // list the open tasks
+  | done(number: Numbers)  // mark tasks as done
+  | reopen(number: Numbers)  // mark tasks as not done
+  | delete(number: Numbers)  // delete tasks
+  | undo  // reverse the last change, and again for the one before
+  | why(number: Number)  // explain a task's rank and deadline
+  | list(ListOptions)  // list the open tasks
 
 Command is cli.Cli { revise as "edit" }
 
@@ -57,6 +59,7 @@ fn run(options: Options) {
     :done(numbers) => change(folder, (edit list) => changes.finish(edit list, numbers))
     :reopen(numbers) => change(folder, (edit list) => changes.reopen(edit list, numbers))
     :delete(numbers) => change(folder, (edit list) => changes.delete(edit list, numbers))
+    :undo => undo(folder)
     :why(number) => views.explanation(Plan.new(storage.load(folder).list, today), number)
     :list(which) => views.listing(storage.load(folder).list, which.done, today)
   }
@@ -69,7 +72,18 @@ fn start_session(folder: Path, today: Date, top: Top) {
 }
 
 fn change<E>(folder: Path, command: fn(edit TaskList) -> Text fails E) -> Text {
-  storage.update(folder, (edit state) => command(edit state.list))
+  storage.update(folder, (edit saved) => {
+    var list = copy saved.list
+    summary = command(edit list)
+    if list.tasks == saved.list.tasks { return "Nothing changed." }
+    saved.record(list, summary)
+    summary
+  })
+}
+
+fn undo(folder: Path) -> Text {
+  summary = storage.update(folder, (edit saved) => saved.undo())
+  summary.lines().map(line => "Undone: {line}").join("\n")
 }
 
 fn report(exit_code: u8, message: Str) -> u8 {
@@ -82,6 +96,7 @@ fn main() -> u8 {
     return match e {
       task_list.Refusal(refusal) => report(refused, refusal.message())
       changes.Refusal(refusal) => report(refused, refusal.message())
+      state.UndoRefusal(refusal) => report(refused, refusal.message())
       changes.BadValue(bad) => report(bad_usage, bad.message)
       settings.Invalid(setting) => report(bad_usage, "{setting}")
       zone.UnknownZone(unknown) => report(bad_usage, "{unknown}")

@@ -169,6 +169,42 @@ test "why gives no rank to a task that's blocked or done" with scenarios {
   })
 }
 
+test "undo goes back a command at a time, and frees no number" with scenarios {
+  with_tool(() => {
+    _ = next("add One")
+    _ = next("add Two --blocks 1")
+    linked = next("list")
+    _ = next("delete 2 1")
+    expect next("undo") == "Undone: Deleted #2 Two\nUndone: Deleted #1 One"
+    expect next("list") == linked
+    expect next("edit 1 --needs 2") == "Nothing changed."
+    expect next("undo") == "Undone: Added #2 Two"
+    expect next("list") == "#1  One  1h  ready"
+    _ = next("undo")
+    expect_refusal("undo", 1, "there's nothing to undo")
+    expect next("add Three") == "Added #3 Three"
+  })
+}
+
+test "undo is refused if a hand edit has left it nothing to go back to" with scenarios {
+  with_tool(() => {
+    _ = next("add One")
+    _ = next("add Two")
+    _ = next("edit 2 --needs 1")
+    _ = next("edit 1 --title First")
+    good = read_file(saved_file) else panic("it was just saved")
+    write_file(
+      saved_file,
+      good.replace(`"One","estimate":60,"needs":[]`, `"One","estimate":60,"needs":[2]`),
+    )
+    expect_refusal(
+      "undo",
+      1,
+      "the last change can't be undone, because the saved tasks were edited by hand",
+    )
+  })
+}
+
 test "today is the date in the user's time zone" with scenarios {
   with_tool(() => {
     _ = next("TZ=NZDT-13 add Call --due today")
@@ -210,6 +246,7 @@ table Concurrent | arguments: Str {
   add_blocker    | "add Three --blocks 1"
   done           | "done 1"
   delete         | "delete 1"
+  undo           | "undo"
   list           | "list"
 }
 

@@ -1,13 +1,8 @@
 // Keeps everything in one file, which is replaced whole, so a crash leaves the old one or the new.
 import io
-import json { Json }
+import json
 import settings
-import ./task_list { TaskList }
-
-pub data State { list: TaskList }
-pub State is Json { is_saved = true }
-
-pub fn State.new() -> State { State { list: TaskList.new() } }
+import ./state { State }
 
 pub data Damaged { problem: Text }
 
@@ -28,10 +23,12 @@ pub fn load(folder: Path) -> State {
 pub fn update<R, E>(folder: Path, change: fn(edit State) -> R fails E) -> R {
   io.make_private_folders(folder)
   _lock = io.lock("{folder}/")
-  var state = load(folder)
-  outcome = change(edit state)
-  save(folder, state)
+  var current = load(folder)
+  outcome = change(edit current)
+  save(folder, current)
   outcome
 }
 
-fn save(folder: Path, state: State) { io.save("{folder}/tasks.json", json.encode(state) + "\n") }
+fn save(folder: Path, current: State) {
+  io.save("{folder}/tasks.json", json.encode(current) + "\n")
+}

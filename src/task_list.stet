@@ -114,6 +114,18 @@ pub fn TaskList.remove(edit self, number: Number) {
   @tasks = in_dependency_order(tasks)
 }
 
+// Goes back to earlier tasks. The numbers given out since then stay used.
+pub fn TaskList.restore(edit self, tasks: Tasks) {
+  claim if succeeds { @tasks == tasks }
+  claim if fails { identical(self, old self) }
+
+  if tasks.keys().first_where(number => number > @last_number) is some(unknown) {
+    fail Refusal.no_such_task(unknown)
+  }
+
+  @tasks = in_dependency_order(tasks)
+}
+
 // Returns the same tasks, each after its prerequisites. Fails if a prerequisite is missing, or if
 // there's a circle.
 fn in_dependency_order(tasks: Tasks) -> Tasks {

@@ -1,0 +1,44 @@
+// All that's saved between runs, and the ways that it can change.
+import json { Json }
+import ./history { Step }
+import ./task_list { TaskList }
+
+pub type State { pub readonly list: TaskList, steps: List<Step> = [] }
+  // No number that was given out is ever free again.
+  claim every method { @list.last_number >= old @list.last_number }
+
+pub State is Json { is_saved = true }
+
+pub type UndoRefusal = nothing_to_undo | does_not_fit
+
+pub table UndoRefusal.message(self) -> Str {
+  :nothing_to_undo => "there's nothing to undo"
+  :does_not_fit    => "the last change can't be undone, because the saved tasks were edited by hand"
+}
+
+pub fn State.new() -> State { State { list: TaskList.new() } }
+
+// Takes the list that a command has made from this one, as one step that can be undone.
+pub fn State.record(edit self, take changed: TaskList, summary: Str) {
+  require changed.last_number >= @list.last_number
+  claim @list.tasks == (old changed).tasks and @list.last_number == (old changed).last_number
+  claim @steps.size == old @steps.size + 1 and identical(@steps[..@steps.size - 1], old @steps[..])
+  claim @steps.last() is some(step) and step.reverse(@list.tasks) == old @list.tasks
+
+  @steps.push(history.step_between(@list.tasks, changed.tasks, summary))
+  @list = changed
+}
+
+// Reverses the latest step that hasn't been undone, and returns its summary.
+pub fn State.undo(edit self) -> Text {
+  claim if succeeds {
+    (old @steps).last() is some(step) and @list.tasks == step.reverse(old @list.tasks)
+  }
+
+  claim if succeeds { identical(@steps[..], (old @steps)[..old @steps.size - 1]) }
+  claim if fails { identical(self, old self) }
+
+  step = @steps.last() else fail UndoRefusal.nothing_to_undo
+  @list.restore(step.reverse(@list.tasks)) catch _ { fail UndoRefusal.does_not_fit }
+  @steps.remove(@steps.size - 1).summary
+}
