@@ -6,14 +6,15 @@ import system
 import time { Date }
 import zone
 import ./changes
+import ./news
 import ./plan { Plan }
-import ./state
+import ./state { State }
 import ./storage
 import ./task_list { Number, TaskList }
 import ./views
 
-// A task list that passes deadlines back through prerequisites. With no command, it says what to
-// do next.
+// A task list that passes deadlines back through prerequisites. With no command, it starts a
+// session: it says what's new since the last one, and what to do next.
 data Options {
   top: Top = 10,  // how many tasks to recommend
   command: Command?,
@@ -53,13 +54,13 @@ fn run(options: Options) {
   command = options.command else return start_session(folder, today, options.top)
   output = match command {
     :add(words, details) =>
-      change(folder, (edit list) => changes.add(edit list, words, details, today))
+      change(folder, today, (edit list) => changes.add(edit list, words, details, today))
     :revise(number, details) =>
-      change(folder, (edit list) => changes.revise(edit list, number, details, today))
-    :done(numbers) => change(folder, (edit list) => changes.finish(edit list, numbers))
-    :reopen(numbers) => change(folder, (edit list) => changes.reopen(edit list, numbers))
-    :delete(numbers) => change(folder, (edit list) => changes.delete(edit list, numbers))
-    :undo => undo(folder)
+      change(folder, today, (edit list) => changes.revise(edit list, number, details, today))
+    :done(numbers) => change(folder, today, (edit list) => changes.finish(edit list, numbers))
+    :reopen(numbers) => change(folder, today, (edit list) => changes.reopen(edit list, numbers))
+    :delete(numbers) => change(folder, today, (edit list) => changes.delete(edit list, numbers))
+    :undo => undo(folder, today)
     :why(number) => views.explanation(Plan.new(storage.load(folder).list, today), number)
     :list(which) => views.listing(storage.load(folder).list, which.done, today)
   }
@@ -67,12 +68,24 @@ fn run(options: Options) {
   Console.print(output.trim_suffix("\n"))
 }
 
+// This prints before it saves, so that news which couldn't be shown is still news next time.
 fn start_session(folder: Path, today: Date, top: Top) {
-  io.write_stdout(views.recommendations(Plan.new(storage.load(folder).list, today), top))
+  storage.update(folder, (edit saved) => {
+    plan = Plan.new(saved.list, today)
+    items = news.since(saved.known, plan)
+    opening = if items.is_empty() {
+      ""
+    } else {
+      "Since your last session:\n{views.news_table(plan, items)}\n"
+    }
+
+    io.write_stdout(opening + views.recommendations(plan, top))
+    saved.known = news.standings(plan)
+  })
 }
 
-fn change<E>(folder: Path, command: fn(edit TaskList) -> Text fails E) -> Text {
-  storage.update(folder, (edit saved) => {
+fn change<E>(folder: Path, today: Date, command: fn(edit TaskList) -> Text fails E) -> Text {
+  update_tasks(folder, today, (edit saved) => {
     var list = copy saved.list
     summary = command(edit list)
     if list.tasks == saved.list.tasks { return "Nothing changed." }
@@ -81,9 +94,21 @@ fn change<E>(folder: Path, command: fn(edit TaskList) -> Text fails E) -> Text {
   })
 }
 
-fn undo(folder: Path) -> Text {
-  summary = storage.update(folder, (edit saved) => saved.undo())
-  summary.lines().map(line => "Undone: {line}").join("\n")
+fn undo(folder: Path, today: Date) -> Text {
+  update_tasks(
+    folder,
+    today,
+    (edit saved) => saved.undo().lines().map(line => "Undone: {line}").join("\n"),
+  )
+}
+
+// Saves a change to the tasks, and notes it for the next session's news.
+fn update_tasks<E>(folder: Path, today: Date, action: fn(edit State) -> Text fails E) -> Text {
+  storage.update(folder, (edit saved) => {
+    confirmation = action(edit saved)
+    news.observe(edit saved.known, news.standings(Plan.new(saved.list, today)))
+    confirmation
+  })
 }
 
 fn report(exit_code: u8, message: Str) -> u8 {

@@ -1,7 +1,7 @@
 // These tests run the real main on a simulated machine.
 import server/scenarios {
   CommandResult, check_all_or_nothing, check_concurrent, move_clock, read_file, run_command,
-  write_file,
+  start_command, write_file,
 }
 import ./helpers { january }
 
@@ -205,6 +205,78 @@ test "undo is refused if a hand edit has left it nothing to go back to" with sce
   })
 }
 
+// Starts a session, and returns the lines of its news.
+fn session_news() -> Text {
+  opening = next("").strip_prefix("Since your last session:\n") else return ""
+  opening.cut_text("\n\n").0
+}
+
+test "a session opens with what's new, once" with scenarios {
+  with_tool(() => {
+    add_release_tasks()
+    expect session_news() == ""
+    _ = next("done 1")
+    move_clock(3 * 24h)
+    _ = next("list")
+    expect session_news() == """
+      #2  Build sync    unblocked; has to start today
+      #6  Renew domain  woke up
+      """
+    expect session_news() == ""
+    move_clock(24h)
+    expect session_news()
+      == "#3  Ship  will be late: due Tue 2027-01-12, finished Wed 2027-01-13 at the soonest"
+    expect session_news() == ""
+  })
+}
+
+test "a task that was only hidden or blocked between two sessions is news" with scenarios {
+  with_tool(() => {
+    _ = next("add One")
+    expect session_news() == ""
+    _ = next("edit 1 --hide-until tomorrow")
+    _ = next("add Two")
+    _ = next("add Three --needs 2")
+    _ = next("done 2")
+    move_clock(24h)
+    expect session_news() == "#1  One    woke up\n#3  Three  unblocked"
+  })
+}
+
+test "a hidden task is only news if it will be late, until it wakes" with scenarios {
+  with_tool(() => {
+    _ = next("add One")
+    _ = next("add Two --needs 1 --hide-until fri")
+    _ = next("add Three --needs 2 --hide-until fri --due tomorrow")
+    _ = next("done 1")
+    expect session_news()
+      == "#3  Three  will be late: due tomorrow, finished Fri 2027-01-08 at the soonest"
+    move_clock(48h)
+    expect session_news()
+      == "#2  Two    woke up; has to start today\n#3  Three  woke up, but waits for #2"
+  })
+}
+
+test "a task that was rescued and is doomed again is news again" with scenarios {
+  with_tool(() => {
+    _ = next("add One -e 2d --due today")
+    expect session_news().contains("will be late")
+    _ = next("edit 1 --due fri")
+    move_clock(48h)
+    expect session_news().contains("will be late")
+  })
+}
+
+test "news that couldn't be printed is kept for the next session" with scenarios {
+  with_tool(() => {
+    _ = next("add One --due today")
+    process = start_command("")
+    process.close_output()
+    expect process.wait_for_exit(1m) == 3
+    expect session_news() == "#1  One  has to start today"
+  })
+}
+
 test "today is the date in the user's time zone" with scenarios {
   with_tool(() => {
     _ = next("TZ=NZDT-13 add Call --due today")
@@ -247,6 +319,7 @@ table Concurrent | arguments: Str {
   done           | "done 1"
   delete         | "delete 1"
   undo           | "undo"
+  session        | ""
   list           | "list"
 }
 
@@ -256,6 +329,7 @@ test "two commands at once act as if one ran after the other" (
 ) with scenarios {
   with_tool(() => {
     _ = next("add One")
+    _ = next("add Waiting --needs 1")
     check_concurrent(first.arguments, second.arguments)
   })
 }

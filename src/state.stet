@@ -1,9 +1,14 @@
 // All that's saved between runs, and the ways that it can change.
 import json { Json }
 import ./history { Step }
+import ./news { Standings }
 import ./task_list { TaskList }
 
-pub type State { pub readonly list: TaskList, steps: List<Step> = [] }
+pub type State {
+  pub readonly list: TaskList,
+  steps: List<Step> = [],
+  pub known: Standings = Map(),  // What the next session's news is measured against.
+}
   // No number that was given out is ever free again.
   claim every method { @list.last_number >= old @list.last_number }
 

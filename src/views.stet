@@ -1,11 +1,36 @@
-// The text of the commands that only look at tasks.
+// Puts the plan and the news into words.
 import time { Date }
 import unicode
 import ./calendar { date_text, day_text, estimate_text, finishing_day, starting_day }
 import ./deadlines { Deadline }
+import ./news { Event, Item }
 import ./plan { Plan }
 import ./ranking { Advantage, Choice }
 import ./task_list { Number, Task, TaskList }
+
+pub fn news_table(plan: Plan, items: [Item]) -> Text {
+  rows: List<List<Text>> = items.map(item => {
+    events = item.events.map(event => event_text(plan, item.number, event))
+    ["#{item.number}", plan.list.tasks[item.number].title, events.join("; ")]
+  })
+
+  unicode.format_table(rows, [:right])
+}
+
+fn event_text(plan: Plan, number: Number, event: Event) -> Text {
+  task = plan.list.tasks[number]
+  match event {
+    :unblocked => "unblocked"
+    :woken if plan.list.is_blocked(task) =>
+      "woke up, but waits for {numbers_text(plan.list.blockers(task))}"
+    :woken => "woke up"
+    :urgent => "has to start today"
+    :doomed => {
+      due = task.due else panic("a doomed task has a due date")
+      "will be late: due {date_text(due, plan.today)}, finished {soonest_text(plan, number)}"
+    }
+  }
+}
 
 // The first `count` of the tasks that are ready, each with its reason, and a line about the rest.
 pub fn recommendations(plan: Plan, count: Size) -> Text {
