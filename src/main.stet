@@ -102,12 +102,20 @@ fn undo(folder: Path, today: Date) -> Text {
   )
 }
 
-// Saves a change to the tasks, and notes it for the next session's news.
+// Saves a change to the tasks, and returns its confirmation and what follows from it. That's also
+// kept for the next session's news.
 fn update_tasks<E>(folder: Path, today: Date, action: fn(edit State) -> Text fails E) -> Text {
   storage.update(folder, (edit saved) => {
+    before = news.standings(Plan.new(saved.list, today))
     confirmation = action(edit saved)
-    news.observe(edit saved.known, news.standings(Plan.new(saved.list, today)))
-    confirmation
+    plan = Plan.new(saved.list, today)
+    news.observe(edit saved.known, news.standings(plan))
+    effects = news.since(before, plan)
+    if effects.is_empty() {
+      confirmation
+    } else {
+      "{confirmation}\n\nAs a result:\n{views.news_table(plan, effects)}"
+    }
   })
 }
 

@@ -32,7 +32,8 @@ test "tasks are added and listed" with scenarios {
   with_tool(() => {
     expect next("list") == "There are no open tasks."
     expect next("add Write the docs") == "Added #1 Write the docs"
-    expect next("add Ship -e 2d --due fri --needs 1") == "Added #2 Ship"
+    expect next("add Ship -e 2d --due fri --needs 1")
+      == "Added #2 Ship\n\nAs a result:\n#1  Write the docs  has to start today"
     expect next("list") == """
       #1  Write the docs  1h  ready
       #2  Ship            2d  waits for #1; due Fri 2027-01-08
@@ -178,7 +179,7 @@ test "undo goes back a command at a time, and frees no number" with scenarios {
     expect next("undo") == "Undone: Deleted #2 Two\nUndone: Deleted #1 One"
     expect next("list") == linked
     expect next("edit 1 --needs 2") == "Nothing changed."
-    expect next("undo") == "Undone: Added #2 Two"
+    expect next("undo") == "Undone: Added #2 Two\n\nAs a result:\n#1  One  unblocked"
     expect next("list") == "#1  One  1h  ready"
     _ = next("undo")
     expect_refusal("undo", 1, "there's nothing to undo")
@@ -274,6 +275,20 @@ test "news that couldn't be printed is kept for the next session" with scenarios
     process.close_output()
     expect process.wait_for_exit(1m) == 3
     expect session_news() == "#1  One  has to start today"
+  })
+}
+
+test "a change says at once what follows from it" with scenarios {
+  with_tool(() => {
+    add_release_tasks()
+    expect next("done 1") == "Finished #1 Get a key\n\nAs a result:\n#2  Build sync  unblocked"
+    expect next("edit 2 -e 7d") == """
+      Edited #2 Build sync
+
+      As a result:
+      #2  Build sync  has to start today
+      #3  Ship        will be late: due Tue 2027-01-12, finished Wed 2027-01-13 at the soonest
+      """
   })
 }
 
