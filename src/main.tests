@@ -4,6 +4,7 @@ import server/scenarios {
   start_command, write_file,
 }
 import ./helpers { january }
+import ./model { Model, Step }
 
 const saved_file = "home/.local/share/next/tasks.json"
 
@@ -353,5 +354,41 @@ test "whatever fails, a change is saved whole or not at all" with scenarios {
   with_tool(() => {
     _ = next("add One")
     check_all_or_nothing("add Two --blocks 1", reads: ["list"])
+  })
+}
+
+// Generated steps mostly name tasks that exist, since these come first.
+const first_steps: List<Step> = [
+  :add(3, none, none),
+  :add(8, none, 1),
+  :add(2, 2, 2),
+  :add(5, 3, none),
+]
+
+fn expect_session(printed: Str, expected: [Text]) {
+  lines =
+    printed.lines().filter(line => not line.is_empty()).map(line => line.words().list().join(" "))
+  expect lines.size == expected.size
+  for at, line in lines {
+    if expected[at].starts_with("#") {
+      expect line.cut(':').0 == expected[at]  // Only the dates of a late task are left out.
+    } else {
+      expect line.starts_with(expected[at])
+    }
+  }
+}
+
+test "any commands over any days agree with a plain model" (steps: List<Step>) with scenarios {
+  with_tool(() => {
+    var plain = Model {}
+    for step in first_steps + steps + [:session] {
+      if step is :sleep { move_clock(24h) }
+      outcome = run_command(step.arguments())
+      if step is :session { expect_session(outcome.stdout, plain.session_lines()) }
+      expect outcome.exit_code == if plain.apply(step) { 0 } else { 1 }
+      if step is :add(_, _, _) and outcome.exit_code == 0 {
+        expect outcome.stdout.starts_with("Added #{plain.issued} ")
+      }
+    }
   })
 }
