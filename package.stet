@@ -4,4 +4,4 @@ stet 55 sha384:26ddffcae810c9e652173bd82c143449b901fbec22662ef3d37be99e9c436ea6b
 limits src/main.stet
   may read /etc/localtime, /usr/share/zoneinfo
   may edit $NEXT_DIR, $XDG_DATA_HOME/next, $HOME/.local/share/next
-  only src/storage may use io.save
+  only src/storage may use io.save_private

@@ -38,7 +38,7 @@ data ListOptions {
   done: Bool,  // list the finished tasks instead
 }
 
-type Top = Size where it >= 1
+type Top = Int where it >= 1
 type Words = List<Text> where it.size > 0
 type Numbers = List<Number> where it.size > 0
 

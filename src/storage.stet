@@ -21,7 +21,7 @@ pub fn load(folder: Path) -> State {
 
 // Changes the saved state while other runs wait. If `change` fails, nothing is saved.
 pub fn update<R, E>(folder: Path, change: fn(edit State) -> R fails E) -> R {
-  io.make_private_folders(folder)
+  io.make_folders(folder)
   _lock = io.lock("{folder}/")
   var current = load(folder)
   outcome = change(edit current)
@@ -30,5 +30,5 @@ pub fn update<R, E>(folder: Path, change: fn(edit State) -> R fails E) -> R {
 }
 
 fn save(folder: Path, current: State) {
-  io.save("{folder}/tasks.json", json.encode(current) + "\n")
+  io.save_private("{folder}/tasks.json", json.encode(current) + "\n")
 }

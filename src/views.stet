@@ -33,10 +33,10 @@ fn event_text(plan: Plan, number: Number, event: Event) -> Text {
 }
 
 // The first `count` of the tasks that are ready, each with its reason, and a line about the rest.
-pub fn recommendations(plan: Plan, count: Size) -> Text {
+pub fn recommendations(plan: Plan, count: Int) -> Text {
   choices = ranking.rank(plan.list, plan.deadlines, plan.today)
   var rows = List<List<Text>>()
-  for index, choice in choices.first_items(count) {
+  for index, choice in choices.first_items(min(count, choices.size)) {
     task = plan.list.tasks[choice.number]
     rows.push([
       "{index + 1}.",

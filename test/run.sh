@@ -13,4 +13,9 @@ wait
 expect_same "$(cat added.* | cut -d ' ' -f 2 | sort -u | grep -c .)" 20
 expect_same "$("$PROGRAM" list | grep -c Task)" 20
 
+# The file is private, and a folder that others can read draws no complaint.
+expect_same "$(ls -l tasks/tasks.json | cut -c 1-10)" -rw-------
+chmod 755 tasks
+expect_same "$("$PROGRAM" 2>&1 > /dev/null)" ""
+
 "$PROGRAM" --help | grep -q usage
