@@ -46,6 +46,13 @@ const refused: u8 = 1
 const bad_usage: u8 = 2
 const io_failed: u8 = 3
 
+// No run frees a number that an earlier one gave out.
+claim before storage.save(_, now) {
+  last storage.load returned was and now.list.last_number >= was.list.last_number
+}
+
+claim never uses files except [files.read, io.make_folders, io.lock, storage.save]
+
 fn local_date() -> Date { zone.local(system.time_zone()).to_local(Clock.now()).date }
 
 fn run(options: Options) {
