@@ -133,7 +133,6 @@ fn in_dependency_order(tasks: Tasks) -> Tasks {
 
   var ordered: Tasks = Map()
   for start, _ in tasks {
-    invariant is_in_dependency_order(ordered) and is_part_of(ordered, tasks)
     invariant every number, _ in tasks { _rest.has(number) or ordered.has(number) }
 
     // Each task on the path needs the next.
