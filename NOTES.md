@@ -21,3 +21,27 @@ SPEC.md is silent on these. Each has the answer that the program gives today.
 5. Undo puts my tasks back exactly as they were, and a command that's refused changes nothing.
 6. I hear about each task that has become unblocked, woken or doomed since my last session.
 7. A change that was confirmed is never lost, whether to a crash or to a second terminal.
+
+## Other rules
+- A task is on time if it's finished on its due date, and is shown from its `--hide-until` date on.
+- Today is the date in the local time zone. A weekday's name means the first such day after today.
+- Latest starts are compared to the minute, so of two tasks that are due on one day, the longer is
+  ranked first.
+- The news has four kinds: unblocked, woke up, has to start today, and will be late. Each is told
+  once, and again only if it stops being true and then comes back.
+- A task counts as unblocked or woken if it was blocked or hidden at any time since the last
+  session, even by a change that was undone.
+- A task that's unblocked while hidden isn't news until it wakes. One that wakes while blocked is,
+  with what it waits for.
+- Only a task's own due date makes it late. Its prerequisites show how many days behind they are.
+- A change says at once what follows from it, and the next session says so again if it still holds.
+- If a session can't be printed, it exits with 3 and its news is kept. A change is saved before it's
+  confirmed, so it stands even if the confirmation can't be printed, which exits with 101 or 141.
+- A blocked or hidden task can be marked as done. It then passes no deadline back.
+- Links to finished tasks are kept, and count toward a circle, since the task could be reopened.
+- Deleting a task removes its links, so what waited on it doesn't inherit its prerequisites.
+- A command that names several tasks changes all or none, and is undone as one.
+- Undo skips sessions and commands that changed nothing. It has no limit, and there's no redo. So a
+  deleted task stays in the file's history.
+- The count at the end of a session calls a task hidden if it's both hidden and blocked.
+- A file that's damaged, or has fields from a later version, is reported and never overwritten.
