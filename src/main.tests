@@ -4,7 +4,7 @@ import server/scenarios {
   start_command, write_file,
 }
 import ./helpers { january }
-import ./model { Model, Step }
+import ./model { Model, Refused, Step }
 
 const saved_file = "home/.local/share/next/tasks.json"
 
@@ -365,30 +365,24 @@ const first_steps: List<Step> = [
   :add(5, 3, none),
 ]
 
-fn expect_session(printed: Str, expected: [Text]) {
-  lines =
-    printed.lines().filter(line => not line.is_empty()).map(line => line.words().list().join(" "))
-  expect lines.size == expected.size
-  for at, line in lines {
-    if expected[at].starts_with("#") {
-      expect line.cut(':').0 == expected[at]  // Only the dates of a late task are left out.
-    } else {
-      expect line.starts_with(expected[at])
-    }
+// Takes the step in the program and in the model, and compares all that's printed but its spacing.
+fn take_step(edit plain: Model, step: Step) {
+  if step is :sleep { move_clock(24h) }
+  before = read_file(saved_file)
+  outcome = run_command(step.arguments())
+  expected = plain.apply(step) catch Refused(refusal) {
+    expect outcome.exit_code == 1 and outcome.stdout == "" and read_file(saved_file) == before
+    expect refusal.faults.map(fault => "next: {fault}\n").has(outcome.stderr)
+    return
   }
+
+  expect outcome.exit_code == 0 and outcome.stderr == ""
+  expect outcome.stdout.lines().map(line => line.words().list().join(" ")) == expected
 }
 
 test "any commands over any days agree with a plain model" (steps: List<Step>) with scenarios {
   with_tool(() => {
     var plain = Model {}
-    for step in first_steps + steps + [:session] {
-      if step is :sleep { move_clock(24h) }
-      outcome = run_command(step.arguments())
-      if step is :session { expect_session(outcome.stdout, plain.session_lines()) }
-      expect outcome.exit_code == if plain.apply(step) { 0 } else { 1 }
-      if step is :add(_, _, _) and outcome.exit_code == 0 {
-        expect outcome.stdout.starts_with("Added #{plain.issued} ")
-      }
-    }
+    for step in first_steps + steps + [:session] { take_step(edit plain, step) }
   })
 }

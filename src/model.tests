@@ -1,5 +1,7 @@
 // A slow and obvious task list, written from the spec and NOTES.md. It calls none of the program's
 // code. Time is in working hours, from the start of the day on which the test begins.
+import zone
+import ./helpers { january }
 
 pub type Pick = Int where 1 <= it <= 6
 pub type Days = Int where 0 <= it <= 3
@@ -16,6 +18,8 @@ pub type Step =
   | undo
   | sleep
   | session
+  | why(Pick)
+  | list_done
 
 pub fn Step.arguments(self) -> Text {
   match self {
@@ -31,10 +35,13 @@ pub fn Step.arguments(self) -> Text {
     :undo => "undo"
     :sleep => "list"
     :session => "--top 1000"
+    :why(number) => "why {number}"
+    :list_done => "list --done"
   }
 }
 
 data Job {
+  title: Text = "T",
   hours: Int,
   due: Int?,
   shown: Int? = none,
@@ -44,12 +51,21 @@ data Job {
 
 pub data World { jobs: Map<Int, Job> = Map(), day: Int = 0 }
 
+fn World.numbers(self) -> List<Int> { @jobs.keys().sorted() }
+
 fn World.waiting(self, n: Int) -> List<Int> {
   @jobs.keys().filter(m => not @jobs[m].is_done and @jobs[m].needs.has(n))
 }
 
-fn World.depends(self, n: Int, on: Int) -> Bool {
-  n == on or @jobs[n].needs.any(m => @depends(m, on))
+// All the ways to go on from this path, by prerequisites, and come back to its first task.
+fn World.circles(self, path: List<Int>) -> List<List<Int>> {
+  var found = List<List<Int>>()
+  for m in @jobs[path[path.size - 1]].needs {
+    if m == path[0] { found.push(path + [m]) }
+    if @jobs.has(m) and not path.has(m) { found.append(@circles(path + [m])) }
+  }
+
+  found
 }
 
 fn World.held_up(self, n: Int) -> Set<Int> {
@@ -60,6 +76,17 @@ fn World.latest(self, n: Int) -> Int? {
   var limits = @waiting(n).filter_map(m => @latest(m))
   if @jobs[n].due is some(due) { limits.push((due + 1) * 8) }
   (try limits.min()) - @jobs[n].hours
+}
+
+// The waiting task that sets this one's latest start, unless its own due date does.
+fn World.via(self, n: Int) -> Int? {
+  end = (try @latest(n)) + @jobs[n].hours
+  if @jobs[n].due is some(due) and end == (due + 1) * 8 { return none }
+  @waiting(n).filter(m => @latest(m) == end).min()
+}
+
+fn World.chain(self, n: Int) -> List<Int> {
+  if @via(n) is some(m) { [n] + @chain(m) } else { [n] }
 }
 
 fn World.finish(self, n: Int) -> Int {
@@ -84,90 +111,235 @@ fn World.is_late(self, n: Int) -> Bool {
   @is_open(n) and @jobs[n].due is some(due) and @finish(n) > (due + 1) * 8
 }
 
+fn World.ranking(self) -> List<Int> {
+  @numbers()
+    .filter(n => @is_ready(n))
+    .sorted_by(n => (@latest(n) else Int.max_value(), -@held_up(n).size, @jobs[n].hours))
+}
+
 // `moments` has the world at the last session, and after each change since.
 pub data Model {
   now: World = World {},
   issued: Int = 0,
-  past: List<Map<Int, Job>> = [],
+  past: List<(Map<Int, Job>, List<Text>)> = [],  // The jobs before each change, and what it said.
   moments: List<World> = [World {}],
 }
 
-// Returns false if the step is refused.
-pub fn Model.apply(edit self, step: Step) -> Bool {
-  var jobs = copy @now.jobs
+// All that's wrong with a command. The program may report any one of these.
+pub data Refused { faults: List<Text> }
+
+fn refuse_if_any(faults: [Text]) {
+  if not faults.is_empty() { fail Refused { faults } }
+}
+
+fn World.missing(self, named: [Int]) -> List<Text> {
+  named.filter(n => not @jobs.has(n)).map(n => "there's no task #{n}")
+}
+
+// Returns the lines that the step prints, with single spaces.
+pub fn Model.apply(edit self, step: Step) -> List<Text> {
+  var next = copy @now
   match step {
     :add(hours, due_in, needs) => {
       var job = Job { hours, due: due_in.map(days => @now.day + days) }
-      if needs is some(n) {
-        if not jobs.has(n) { return false }
-        job.needs.add(n)
-      }
-
+      if needs is some(n) { job.needs.add(n) }
+      refuse_if_any(@now.missing(job.needs.keys()))
       @issued += 1
-      jobs[@issued] = job
+      next.jobs[@issued] = job
+      @change_to(next, ["Added {next.name(@issued)}"])
     }
-    :link(n, m) if jobs.has(n) and jobs.has(m) and not @now.depends(m, n) => jobs[n].needs.add(m)
-    :set_due(n, days) if jobs.has(n) => jobs[n].due = @now.day + days
-    :hide(n, days) if jobs.has(n) => jobs[n].shown = @now.day + days
-    :done(n) if @now.is_open(n) => jobs[n].is_done = true
-    :reopen(n) if jobs.has(n) and jobs[n].is_done => jobs[n].is_done = false
-    :delete(n) if jobs.has(n) => {
-      jobs.swap_remove(n)
-      for _, edit job in jobs { job.needs.retain(m => m != n) }
+    :link(n, m) => @revise(n, (edit job) => job.needs.add(m))
+    :set_due(n, days) => @revise(n, (edit job) => job.due = next.day + days)
+    :hide(n, days) => @revise(n, (edit job) => job.shown = next.day + days)
+    :done(n) => {
+      refuse_if_any(@now.missing([n]))
+      if next.jobs[n].is_done { refuse_if_any(["#{n} is already done"]) }
+      next.jobs[n].is_done = true
+      @change_to(next, ["Finished {@now.name(n)}"])
     }
-    :undo => jobs = @past.pop() else return false
+    :reopen(n) => {
+      refuse_if_any(@now.missing([n]))
+      if @now.is_open(n) { refuse_if_any(["#{n} isn't done"]) }
+      next.jobs[n].is_done = false
+      @change_to(next, ["Reopened {@now.name(n)}"])
+    }
+    :delete(n) => {
+      refuse_if_any(@now.missing([n]))
+      next.jobs.swap_remove(n)
+      for _, edit job in next.jobs { job.needs.retain(m => m != n) }
+      @change_to(next, ["Deleted {@now.name(n)}"])
+    }
+    :undo => {
+      (jobs, said) = @past.pop() else fail Refused { faults: ["there's nothing to undo"] }
+      said.map(line => "Undone: {line}") + @move_to(World { jobs, day: @now.day })
+    }
     :sleep => {
       @now.day += 1
-      return true
+      @now.listing(false)
     }
     :session => {
+      news = @now.news(@moments)
       @moments = [@now]
-      return true
+      var lines = List<Text>()
+      if not news.is_empty() { lines = ["Since your last session:"] + news + [""] }
+      lines + @now.advice()
     }
-    else => return false
+    :why(n) => {
+      refuse_if_any(@now.missing([n]))
+      @now.explanation(n)
+    }
+    :list_done => @now.listing(true)
   }
-
-  if step is not :undo and jobs != @now.jobs { @past.push(@now.jobs) }
-  @now.jobs = jobs
-  @moments.push(@now)
-  true
 }
 
-// Returns how each line of a session begins, with single spaces, and without the blank lines.
-pub fn Model.session_lines(self) -> List<Text> {
-  numbers = @now.jobs.keys().sorted()
-  var lines = numbers.filter_map(n => @news(n))
-  if not lines.is_empty() { lines.insert(0, "Since your last session:") }
+fn Model.revise(edit self, n: Int, change: fn(edit Job)) -> List<Text> {
+  refuse_if_any(@now.missing([n]))
+  var next = copy @now
+  change(edit next.jobs[n])
+  circles = next.circles([n])
+    .flat_map(circle => circle.flat_map(m => next.circles([m])))
+    .map(circle => "prerequisites can't go in a circle: {listed(circle, " needs ")}")
+  refuse_if_any(@now.missing(next.jobs[n].needs.keys()) + circles)
+  @change_to(next, ["Edited {next.name(n)}"])
+}
 
-  ready = numbers
-    .filter(n => @now.is_ready(n))
-    .sorted_by(n => (@now.latest(n) else 1_000_000, -@now.held_up(n).size, @now.jobs[n].hours))
-  lines.push(if ready.is_empty() { "Nothing is ready." } else { "Do next:" })
+fn Model.change_to(edit self, next: World, said: List<Text>) -> List<Text> {
+  if next.jobs == @now.jobs { return ["Nothing changed."] }
+  @past.push((@now.jobs, said))
+  said + @move_to(next)
+}
+
+fn Model.move_to(edit self, next: World) -> List<Text> {
+  effects = next.news([@now])
+  @now = next
+  @moments.push(next)
+  if effects.is_empty() { [] } else { ["", "As a result:"] + effects }
+}
+
+fn World.news(self, moments: [World]) -> List<Text> {
+  @numbers().filter_map(n => {
+    var events = List<Text>()
+    if @is_ready(n) and moments.any(then => then.is_blocked(n)) { events.push("unblocked") }
+    if @is_open(n) and not @is_hidden(n) and moments.any(then => then.is_hidden(n)) {
+      events.push(if @is_blocked(n) { "woke up, but {@waits(n)}" } else { "woke up" })
+    }
+
+    if @is_urgent(n) and not moments.all(then => then.is_urgent(n)) {
+      events.push("has to start today")
+    }
+
+    if @is_late(n) and not moments.all(then => then.is_late(n)) {
+      events.push("will be late: {@due(n)}, {@soonest(n)}")
+    }
+
+    if events.is_empty() { none } else { "{@name(n)} {events.join("; ")}" }
+  })
+}
+
+fn World.advice(self) -> List<Text> {
+  ready = @ranking()
+  var lines: List<Text> = [if ready.is_empty() { "Nothing is ready." } else { "Do next:" }]
   for at, n in ready {
-    lines.push("{at + 1}. #{n} T {@now.estimate(n)} {@now.start(n)}")
+    lines.push("{at + 1}. {@name(n)} {@estimate(n)} {@reason(n)}")
   }
 
-  hidden = numbers.count(n => @now.is_hidden(n))
-  blocked = numbers.count(n => @now.is_blocked(n) and not @now.is_hidden(n))
-  lines + ["{ready.size} ready, {blocked} blocked, {hidden} hidden."]
+  hidden = @numbers().count(n => @is_hidden(n))
+  blocked = @numbers().count(n => @is_blocked(n) and not @is_hidden(n))
+  late = @numbers().filter(n => @is_late(n))
+  warning = if late.is_empty() { "" } else { " Can't be on time: {listed(late)}." }
+  lines + ["", "{ready.size} ready, {blocked} blocked, {hidden} hidden.{warning}"]
 }
 
-fn Model.news(self, n: Int) -> Text? {
-  var events = List<Text>()
-  if @now.is_ready(n) and @moments.any(then => then.is_blocked(n)) { events.push("unblocked") }
-  if @now.is_open(n) and not @now.is_hidden(n) and @moments.any(then => then.is_hidden(n)) {
-    blockers = @now.jobs[n].needs.keys().sorted().filter(m => @now.is_open(m)).map(m => "#{m}")
-    events.push(
-      if blockers.is_empty() { "woke up" } else { "woke up, but waits for {blockers.join(", ")}" }
-    )
+fn World.reason(self, n: Int) -> Text {
+  held_up = @held_up(n).size
+  holds = if held_up == 0 { "" } else { "; holds up {held_up.with_noun("task", "tasks")}" }
+  day = (@latest(n) else return "no deadline{holds}").floor_div(8)
+  start = if day < @day {
+    "{(@day - day).with_noun("day", "days")} behind"
+  } else if day == @day {
+    "start today"
+  } else {
+    "start by {@date(day)}"
   }
 
-  if @now.is_urgent(n) and not @moments.all(then => then.is_urgent(n)) {
-    events.push("has to start today")
+  goal = @chain(n).reversed()[0]
+  "{start}{if goal == n { "" } else { " for {@name(goal)}" }}, {@due(goal)}{holds}"
+}
+
+fn World.explanation(self, n: Int) -> List<Text> {
+  var lines: List<Text> = [@name(n), "Takes {@estimate(n)}; {@status(n)}."]
+  if not @jobs[n].needs.is_empty() {
+    lines.push("Needs {listed(@jobs[n].needs.keys().sorted())}.")
   }
 
-  if @now.is_late(n) and not @moments.all(then => then.is_late(n)) { events.push("will be late") }
-  if events.is_empty() { none } else { "#{n} T {events.join("; ")}" }
+  if @jobs[n].is_done { return lines }
+  if not @held_up(n).is_empty() {
+    lines.push("Holds up {listed(@held_up(n).keys().sorted())}.")
+  }
+
+  lines.push("Can be {@soonest(n)}{if @is_late(n) { ", which is too late" } else { "" }}.")
+
+  ready = @ranking()
+  if ready.find(n) is some(at) {
+    lines += ["", "Ranked {at + 1} of {ready.size}."]
+    if ready.get(at - 1) is some(m) { lines.push("Below #{m}, because that one {@edge(m, n)}.") }
+    if ready.get(at + 1) is some(m) { lines.push("Above #{m}, because this one {@edge(n, m)}.") }
+  }
+
+  if @latest(n) is none { return lines + ["", "No due date depends on it."] }
+  lines += ["", "Where its deadline comes from:"]
+  for m in @chain(n) {
+    latest = @latest(m) else panic("each task in a chain has a deadline")
+    cause = if @via(m) is some(onward) { "to make way for #{onward}" } else { @due(m) }
+    lines.push("{@name(m)} {@estimate(m)} start by {@date(latest.floor_div(8))}, {cause}")
+  }
+
+  lines
+}
+
+// Says what puts n above m, by looking for the first way in which it's really ahead.
+fn World.edge(self, n: Int, m: Int) -> Str {
+  if @latest(n) is some(own) {
+    if own < (@latest(m) else return "has a deadline") { return "has to start sooner" }
+  }
+
+  if @held_up(n).size > @held_up(m).size { return "is as urgent, and holds up more tasks" }
+  if @jobs[n].hours < @jobs[m].hours {
+    return "is as urgent, holds up as many tasks, and is quicker"
+  }
+
+  "is equal in every other way, and was added first"
+}
+
+fn World.listing(self, is_done: Bool) -> List<Text> {
+  shown = @numbers().filter(n => @jobs[n].is_done == is_done)
+  if shown.is_empty() {
+    return ["There are no {if is_done { "finished" } else { "open" }} tasks."]
+  }
+
+  shown.map(n => "{@name(n)} {@estimate(n)} {@status(n)}")
+}
+
+fn World.status(self, n: Int) -> Text {
+  if @jobs[n].is_done { return "done" }
+  var notes = List<Text>()
+  if @is_ready(n) { notes.push("ready") }
+  if @is_blocked(n) { notes.push(@waits(n)) }
+  if @jobs[n].shown is some(day) and day > @day { notes.push("hidden until {@date(day)}") }
+  if @jobs[n].due is not none { notes.push(@due(n)) }
+  notes.join("; ")
+}
+
+fn World.name(self, n: Int) -> Text { "#{n} {@jobs[n].title}" }
+
+fn World.waits(self, n: Int) -> Text {
+  "waits for {listed(@jobs[n].needs.keys().sorted().filter(m => @is_open(m)))}"
+}
+
+fn World.due(self, n: Int) -> Text { "due {@date(@jobs[n].due else panic("it has a due date"))}" }
+
+fn World.soonest(self, n: Int) -> Text {
+  "finished {@date((@finish(n) - 1).floor_div(8))} at the soonest"
 }
 
 fn World.estimate(self, n: Int) -> Text {
@@ -175,15 +347,19 @@ fn World.estimate(self, n: Int) -> Text {
   if hours < 8 { "{hours}h" } else if hours == 8 { "1d" } else { "1d{hours - 8}h" }
 }
 
-fn World.start(self, n: Int) -> Text {
-  days = (@latest(n) else return "no deadline").floor_div(8) - @day
-  if days < 0 {
-    "{-days} day"
-  } else if days == 0 {
-    "start today"
-  } else if days == 1 {
-    "start by tomorrow"
-  } else {
-    "start by"
+fn World.date(self, day: Int) -> Text {
+  match day - @day {
+    -1 => "yesterday"
+    0 => "today"
+    1 => "tomorrow"
+    else => formatted("%a %Y-%m-%d", day)
   }
+}
+
+fn formatted(pattern: Str, day: Int) -> Text {
+  zone.format(pattern, january(6).start_of_day() + 24h * day)
+}
+
+fn listed(numbers: [Int], separator: Str = ", ") -> Text {
+  numbers.map(n => "#{n}").join(separator)
 }
