@@ -40,6 +40,9 @@ pub fn add(edit list: TaskList, words: [Text], options: AddOptions, today: Date)
   if options.hide_until is some(until) { task.hidden_until = read_date(until, today) }
   for needed in options.needs { task.needs.push_unique(needed) }
 
+  // Once the task is added, its own number would pass for that of an existing task.
+  for waiting in options.blocks { _ = list.get(waiting) }
+
   number = list.add(task)
   block(edit list, number, options.blocks)
   "Added #{number} {task.title}"

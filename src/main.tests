@@ -1,10 +1,12 @@
 // These tests run the real main on a simulated machine.
+import random
 import server/scenarios {
   CommandResult, check_all_or_nothing, check_concurrent, move_clock, read_file, run_command,
   start_command, write_file,
 }
 import ./helpers { january }
-import ./model { Model, Refused, Step }
+import ./model { Model, Refused }
+import ./steps { Step }
 
 const saved_file = "home/.local/share/next/tasks.json"
 
@@ -47,6 +49,7 @@ test "a task that can't be added changes nothing" with scenarios {
     _ = next("add One")
     expect_refusal("add Two --needs 9", 1, "there's no task #9")
     expect_refusal("add Two --blocks 9", 1, "there's no task #9")
+    expect_refusal("add Two --blocks 2", 1, "there's no task #2")
     expect_refusal(
       "add Two --needs 1 --blocks 1",
       1,
@@ -359,17 +362,19 @@ test "whatever fails, a change is saved whole or not at all" with scenarios {
 
 // Generated steps mostly name tasks that exist, since these come first.
 const first_steps: List<Step> = [
-  :add(3, none, none),
-  :add(8, none, 1),
-  :add(2, 2, 2),
-  :add(5, 3, none),
+  :add(:draft, [:estimate(180)]),
+  :add(:review, [:estimate(480), :needs(1)]),
+  :add(:ship, [:estimate(120), :due(2), :needs(2)]),
+  :add(:draft, [:estimate(300), :due(3)]),
+  :add(:review, [:hide_until(1)]),
+  :add(:ship, [:needs(4), :needs(5)]),
 ]
 
 // Takes the step in the program and in the model, and compares all that's printed but its spacing.
 fn take_step(edit plain: Model, step: Step) {
   if step is :sleep { move_clock(24h) }
   before = read_file(saved_file)
-  outcome = run_command(step.arguments())
+  outcome = run_command(step.arguments(plain.now.day))
   expected = plain.apply(step) catch Refused(refusal) {
     expect outcome.exit_code == 1 and outcome.stdout == "" and read_file(saved_file) == before
     expect refusal.faults.map(fault => "next: {fault}\n").has(outcome.stderr)
@@ -380,9 +385,18 @@ fn take_step(edit plain: Model, step: Step) {
   expect outcome.stdout.lines().map(line => line.words().list().join(" ")) == expected
 }
 
-test "any commands over any days agree with a plain model" (steps: List<Step>) with scenarios {
+test "any commands over any days agree with a plain model" (drawn: List<Step>) with scenarios {
   with_tool(() => {
     var plain = Model {}
-    for step in first_steps + steps + [:session] { take_step(edit plain, step) }
+    for step in first_steps + drawn + [:session] { take_step(edit plain, step) }
+  })
+}
+
+test "a long run of likely commands agrees with the plain model" (seed: u64) with scenarios {
+  set_time_limit(120s)
+  with_tool(() => {
+    var plain = Model {}, rng = random.new(seed)
+    for step in first_steps { take_step(edit plain, step) }
+    for _ in 0..80 { take_step(edit plain, plain.likely_step(edit rng)) }
   })
 }

@@ -1,49 +1,12 @@
 // A slow and obvious task list, written from the spec and NOTES.md. It calls none of the program's
-// code. Time is in working hours, from the start of the day on which the test begins.
-import zone
-import ./helpers { january }
-
-pub type Pick = Int where 1 <= it <= 6
-pub type Days = Int where 0 <= it <= 3
-pub type Hours = Int where 1 <= it <= 12
-
-pub type Step =
-  | add(hours: Hours, due_in: Days?, needs: Pick?)
-  | link(Pick, Pick)
-  | set_due(Pick, Days)
-  | hide(Pick, Days)
-  | done(Pick)
-  | reopen(Pick)
-  | delete(Pick)
-  | undo
-  | sleep
-  | session
-  | why(Pick)
-  | list_done
-
-pub fn Step.arguments(self) -> Text {
-  match self {
-    :add(hours, due_in, needs) => "add T -e {hours}h"
-      + (due_in.map(days => " -d +{days}d") else "")
-      + (needs.map(n => " --needs {n}") else "")
-    :link(number, needed) => "edit {number} --needs {needed}"
-    :set_due(number, days) => "edit {number} -d +{days}d"
-    :hide(number, days) => "edit {number} --hide-until +{days}d"
-    :done(number) => "done {number}"
-    :reopen(number) => "reopen {number}"
-    :delete(number) => "delete {number}"
-    :undo => "undo"
-    :sleep => "list"
-    :session => "--top 1000"
-    :why(number) => "why {number}"
-    :list_done => "list --done"
-  }
-}
+// code. Time is in working minutes, from the start of the day on which the test begins.
+import random { Rng }
+import ./steps { Flag, Pick, Step, formatted, typed }
 
 data Job {
-  title: Text = "T",
-  hours: Int,
-  due: Int?,
+  title: Text,
+  minutes: Int = 60,
+  due: Int? = none,
   shown: Int? = none,
   needs: Set<Int> = Set(),
   is_done: Bool = false,
@@ -74,14 +37,14 @@ fn World.held_up(self, n: Int) -> Set<Int> {
 
 fn World.latest(self, n: Int) -> Int? {
   var limits = @waiting(n).filter_map(m => @latest(m))
-  if @jobs[n].due is some(due) { limits.push((due + 1) * 8) }
-  (try limits.min()) - @jobs[n].hours
+  if @jobs[n].due is some(due) { limits.push((due + 1) * 480) }
+  (try limits.min()) - @jobs[n].minutes
 }
 
 // The waiting task that sets this one's latest start, unless its own due date does.
 fn World.via(self, n: Int) -> Int? {
-  end = (try @latest(n)) + @jobs[n].hours
-  if @jobs[n].due is some(due) and end == (due + 1) * 8 { return none }
+  end = (try @latest(n)) + @jobs[n].minutes
+  if @jobs[n].due is some(due) and end == (due + 1) * 480 { return none }
   @waiting(n).filter(m => @latest(m) == end).min()
 }
 
@@ -90,12 +53,12 @@ fn World.chain(self, n: Int) -> List<Int> {
 }
 
 fn World.finish(self, n: Int) -> Int {
-  var start = max(@day, @jobs[n].shown else 0) * 8
+  var start = max(@day, @jobs[n].shown else 0) * 480
   for m in @jobs[n].needs {
     if @is_open(m) { start = max(start, @finish(m)) }
   }
 
-  start + @jobs[n].hours
+  start + @jobs[n].minutes
 }
 
 fn World.is_open(self, n: Int) -> Bool { @jobs.has(n) and not @jobs[n].is_done }
@@ -104,17 +67,17 @@ fn World.is_hidden(self, n: Int) -> Bool { @is_open(n) and (@jobs[n].shown else 
 fn World.is_ready(self, n: Int) -> Bool { @is_open(n) and not @is_blocked(n) and not @is_hidden(n) }
 
 fn World.is_urgent(self, n: Int) -> Bool {
-  @is_ready(n) and @latest(n) is some(t) and t < (@day + 1) * 8
+  @is_ready(n) and @latest(n) is some(t) and t < (@day + 1) * 480
 }
 
 fn World.is_late(self, n: Int) -> Bool {
-  @is_open(n) and @jobs[n].due is some(due) and @finish(n) > (due + 1) * 8
+  @is_open(n) and @jobs[n].due is some(due) and @finish(n) > (due + 1) * 480
 }
 
 fn World.ranking(self) -> List<Int> {
   @numbers()
     .filter(n => @is_ready(n))
-    .sorted_by(n => (@latest(n) else Int.max_value(), -@held_up(n).size, @jobs[n].hours))
+    .sorted_by(n => (@latest(n) else Int.max_value(), -@held_up(n).size, @jobs[n].minutes))
 }
 
 // `moments` has the world at the last session, and after each change since.
@@ -123,6 +86,12 @@ pub data Model {
   issued: Int = 0,
   past: List<(Map<Int, Job>, List<Text>)> = [],  // The jobs before each change, and what it said.
   moments: List<World> = [World {}],
+}
+
+pub fn Model.likely_step(self, edit rng: Rng) -> Step {
+  numbers = @now.numbers().filter_map(n => Pick.of(n))
+  links = numbers.flat_map(n => numbers.filter(m => @now.jobs[n].needs.has(m)).map(m => (n, m)))
+  steps.likely_step(edit rng, numbers, links)
 }
 
 // All that's wrong with a command. The program may report any one of these.
@@ -140,34 +109,38 @@ fn World.missing(self, named: [Int]) -> List<Text> {
 pub fn Model.apply(edit self, step: Step) -> List<Text> {
   var next = copy @now
   match step {
-    :add(hours, due_in, needs) => {
-      var job = Job { hours, due: due_in.map(days => @now.day + days) }
-      if needs is some(n) { job.needs.add(n) }
-      refuse_if_any(@now.missing(job.needs.keys()))
-      @issued += 1
-      next.jobs[@issued] = job
-      @change_to(next, ["Added {next.name(@issued)}"])
+    :add(name, flags) => {
+      n = @issued + 1
+      next.jobs[n] = Job { title: name.name }
+      next.revise(n, typed(flags, false), @now)
+      @issued = n
+      @change_to(next, ["Added {next.name(n)}"])
     }
-    :link(n, m) => @revise(n, (edit job) => job.needs.add(m))
-    :set_due(n, days) => @revise(n, (edit job) => job.due = next.day + days)
-    :hide(n, days) => @revise(n, (edit job) => job.shown = next.day + days)
-    :done(n) => {
+    :revise(n, flags) => {
       refuse_if_any(@now.missing([n]))
-      if next.jobs[n].is_done { refuse_if_any(["#{n} is already done"]) }
-      next.jobs[n].is_done = true
-      @change_to(next, ["Finished {@now.name(n)}"])
+      next.revise(n, typed(flags, true), @now)
+      @change_to(next, ["Edited {next.name(n)}"])
     }
-    :reopen(n) => {
-      refuse_if_any(@now.missing([n]))
-      if @now.is_open(n) { refuse_if_any(["#{n} isn't done"]) }
-      next.jobs[n].is_done = false
-      @change_to(next, ["Reopened {@now.name(n)}"])
+    :done(picks) => {
+      named = once_each(picks)
+      finished = named.filter(n => @now.jobs.has(n) and not @now.is_open(n))
+      refuse_if_any(@now.missing(named) + finished.map(n => "#{n} is already done"))
+      for n in named { next.jobs[n].is_done = true }
+      @change_to(next, named.map(n => "Finished {@now.name(n)}"))
     }
-    :delete(n) => {
-      refuse_if_any(@now.missing([n]))
-      next.jobs.swap_remove(n)
-      for _, edit job in next.jobs { job.needs.retain(m => m != n) }
-      @change_to(next, ["Deleted {@now.name(n)}"])
+    :reopen(picks) => {
+      named = once_each(picks)
+      open = named.filter(n => @now.is_open(n))
+      refuse_if_any(@now.missing(named) + open.map(n => "#{n} isn't done"))
+      for n in named { next.jobs[n].is_done = false }
+      @change_to(next, named.map(n => "Reopened {@now.name(n)}"))
+    }
+    :delete(picks) => {
+      named = once_each(picks)
+      refuse_if_any(@now.missing(named))
+      next.jobs.retain((n, _) => not named.has(n))
+      for _, edit job in next.jobs { job.needs.retain(m => not named.has(m)) }
+      @change_to(next, named.map(n => "Deleted {@now.name(n)}"))
     }
     :undo => {
       (jobs, said) = @past.pop() else fail Refused { faults: ["there's nothing to undo"] }
@@ -177,13 +150,8 @@ pub fn Model.apply(edit self, step: Step) -> List<Text> {
       @now.day += 1
       @now.listing(false)
     }
-    :session => {
-      news = @now.news(@moments)
-      @moments = [@now]
-      var lines = List<Text>()
-      if not news.is_empty() { lines = ["Since your last session:"] + news + [""] }
-      lines + @now.advice()
-    }
+    :session => @session(10)
+    :top(count) => @session(count)
     :why(n) => {
       refuse_if_any(@now.missing([n]))
       @now.explanation(n)
@@ -192,15 +160,43 @@ pub fn Model.apply(edit self, step: Step) -> List<Text> {
   }
 }
 
-fn Model.revise(edit self, n: Int, change: fn(edit Job)) -> List<Text> {
-  refuse_if_any(@now.missing([n]))
-  var next = copy @now
-  change(edit next.jobs[n])
-  circles = next.circles([n])
-    .flat_map(circle => circle.flat_map(m => next.circles([m])))
-    .map(circle => "prerequisites can't go in a circle: {listed(circle, " needs ")}")
-  refuse_if_any(@now.missing(next.jobs[n].needs.keys()) + circles)
-  @change_to(next, ["Edited {next.name(n)}"])
+fn once_each(picks: [Pick]) -> List<Int> {
+  var named = List<Int>()
+  for pick in picks { named.push_unique(pick) }
+  named
+}
+
+// The flags may only name tasks that were there `before` the command.
+fn World.revise(edit self, n: Int, flags: [Flag], before: World) {
+  var faults = List<Text>()
+  for flag in flags {
+    if flag is :needs(m) | :blocks(m) { faults.append(before.missing([m])) }
+    match flag {
+      :title(name) => @jobs[n].title = name.name
+      :estimate(minutes) => @jobs[n].minutes = minutes
+      :due(ahead) => @jobs[n].due = ahead.map(days => before.day + days)
+      :hide_until(ahead) => @jobs[n].shown = ahead.map(days => before.day + days)
+      :needs(m) => @jobs[n].needs.add(m)
+      :blocks(m) => if before.jobs.has(m) { @jobs[m].needs.add(n) }
+      :drop_need(m) => {
+        if not before.jobs[n].needs.has(m) { faults.push("#{n} doesn't need #{m}") }
+        if not flags.has(:needs(m)) { @jobs[n].needs.retain(other => other != m) }
+      }
+    }
+  }
+
+  for circle in @numbers().flat_map(m => @circles([m])) {
+    faults.push("prerequisites can't go in a circle: {listed(circle, " needs ")}")
+  }
+
+  refuse_if_any(faults)
+}
+
+fn Model.session(edit self, top: Int) -> List<Text> {
+  news = @now.news(@moments)
+  @moments = [@now]
+  if news.is_empty() { return @now.advice(top) }
+  ["Since your last session:"] + news + [""] + @now.advice(top)
 }
 
 fn Model.change_to(edit self, next: World, said: List<Text>) -> List<Text> {
@@ -236,11 +232,13 @@ fn World.news(self, moments: [World]) -> List<Text> {
   })
 }
 
-fn World.advice(self) -> List<Text> {
+fn World.advice(self, top: Int) -> List<Text> {
   ready = @ranking()
   var lines: List<Text> = [if ready.is_empty() { "Nothing is ready." } else { "Do next:" }]
   for at, n in ready {
-    lines.push("{at + 1}. {@name(n)} {@estimate(n)} {@reason(n)}")
+    if at < top {
+      lines.push("{at + 1}. {@name(n)} {@estimate(n)} {@reason(n)}")
+    }
   }
 
   hidden = @numbers().count(n => @is_hidden(n))
@@ -253,7 +251,7 @@ fn World.advice(self) -> List<Text> {
 fn World.reason(self, n: Int) -> Text {
   held_up = @held_up(n).size
   holds = if held_up == 0 { "" } else { "; holds up {held_up.with_noun("task", "tasks")}" }
-  day = (@latest(n) else return "no deadline{holds}").floor_div(8)
+  day = (@latest(n) else return "no deadline{holds}").floor_div(480)
   start = if day < @day {
     "{(@day - day).with_noun("day", "days")} behind"
   } else if day == @day {
@@ -291,7 +289,7 @@ fn World.explanation(self, n: Int) -> List<Text> {
   for m in @chain(n) {
     latest = @latest(m) else panic("each task in a chain has a deadline")
     cause = if @via(m) is some(onward) { "to make way for #{onward}" } else { @due(m) }
-    lines.push("{@name(m)} {@estimate(m)} start by {@date(latest.floor_div(8))}, {cause}")
+    lines.push("{@name(m)} {@estimate(m)} start by {@date(latest.floor_div(480))}, {cause}")
   }
 
   lines
@@ -304,7 +302,7 @@ fn World.edge(self, n: Int, m: Int) -> Str {
   }
 
   if @held_up(n).size > @held_up(m).size { return "is as urgent, and holds up more tasks" }
-  if @jobs[n].hours < @jobs[m].hours {
+  if @jobs[n].minutes < @jobs[m].minutes {
     return "is as urgent, holds up as many tasks, and is quicker"
   }
 
@@ -339,12 +337,13 @@ fn World.waits(self, n: Int) -> Text {
 fn World.due(self, n: Int) -> Text { "due {@date(@jobs[n].due else panic("it has a due date"))}" }
 
 fn World.soonest(self, n: Int) -> Text {
-  "finished {@date((@finish(n) - 1).floor_div(8))} at the soonest"
+  "finished {@date((@finish(n) - 1).floor_div(480))} at the soonest"
 }
 
 fn World.estimate(self, n: Int) -> Text {
-  hours = @jobs[n].hours
-  if hours < 8 { "{hours}h" } else if hours == 8 { "1d" } else { "1d{hours - 8}h" }
+  minutes = @jobs[n].minutes
+  parts: List<Text> = ["{minutes / 480}d", "{minutes / 60 % 8}h", "{minutes % 60}m"]
+  parts.filter(part => not part.starts_with("0")).join("")
 }
 
 fn World.date(self, day: Int) -> Text {
@@ -354,10 +353,6 @@ fn World.date(self, day: Int) -> Text {
     1 => "tomorrow"
     else => formatted("%a %Y-%m-%d", day)
   }
-}
-
-fn formatted(pattern: Str, day: Int) -> Text {
-  zone.format(pattern, january(6).start_of_day() + 24h * day)
 }
 
 fn listed(numbers: [Int], separator: Str = ", ") -> Text {
