@@ -40,6 +40,7 @@ SPEC.md is silent on these. Each has the answer that the program gives today.
 - A blocked or hidden task can be marked as done. It then passes no deadline back.
 - Links to finished tasks are kept, and count toward a circle, since the task could be reopened.
 - Deleting a task removes its links, so what waited on it doesn't inherit its prerequisites.
+- If one edit both drops a prerequisite and adds it, the prerequisite stays.
 - A command that names several tasks changes all or none, and is undone as one.
 - Undo skips sessions and commands that changed nothing. It has no limit, and there's no redo. So a
   deleted task stays in the file's history.

@@ -79,7 +79,8 @@ pub fn revise(edit list: TaskList, number: Number, options: EditOptions, today: 
     if not task.needs.has(dropped) { fail Refusal.not_needed(number, dropped) }
   }
 
-  task.needs.retain(needed => not options.drop_need.has(needed))
+  // One that's dropped and added again keeps its place, or the new order would count as a change.
+  task.needs.retain(needed => options.needs.has(needed) or not options.drop_need.has(needed))
   for needed in options.needs { task.needs.push_unique(needed) }
 
   list.replace(number, task)

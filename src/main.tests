@@ -191,6 +191,16 @@ test "undo goes back a command at a time, and frees no number" with scenarios {
   })
 }
 
+test "dropping a prerequisite and adding it back in one edit changes nothing" with scenarios {
+  with_tool(() => {
+    _ = next("add One")
+    _ = next("add Two")
+    _ = next("add Three --needs 1 --needs 2")
+    expect next("edit 3 --drop-need 1 --needs 1") == "Nothing changed."
+    expect next("undo") == "Undone: Added #3 Three"
+  })
+}
+
 test "undo is refused if a hand edit has left it nothing to go back to" with scenarios {
   with_tool(() => {
     _ = next("add One")
