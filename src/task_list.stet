@@ -82,7 +82,9 @@ pub fn TaskList.is_ready(self, task: Task, today: Date) -> Bool {
 }
 
 pub fn TaskList.add(edit self, task: Task) -> Number {
-  claim if succeeds { result > old @last_number and @tasks.get(result) == task }
+  claim if succeeds { result == old @last_number + 1 and result == @last_number }
+  claim if succeeds { not (old @tasks).has(result) and @tasks.get(result) == task }
+  claim if succeeds { is_same_except(result, @tasks, old @tasks) }
   claim if fails { identical(self, old self) }
 
   number = @last_number.checked_add(1) else fail Refusal.out_of_numbers
@@ -96,6 +98,7 @@ pub fn TaskList.add(edit self, task: Task) -> Number {
 
 pub fn TaskList.replace(edit self, number: Number, task: Task) {
   claim if succeeds { (old @tasks).has(number) and @tasks.get(number) == task }
+  claim is_same_except(number, @tasks, old @tasks) and @last_number == old @last_number
   claim if fails { identical(self, old self) }
 
   if not @tasks.has(number) { fail Refusal.no_such_task(number) }
@@ -107,6 +110,8 @@ pub fn TaskList.replace(edit self, number: Number, task: Task) {
 // Whatever needed the task no longer does.
 pub fn TaskList.remove(edit self, number: Number) {
   claim if succeeds { not @tasks.has(number) }
+  claim if succeeds { is_without([number], @tasks, old @tasks) }
+  claim if fails { identical(self, old self) }
 
   if not @tasks.has(number) { fail Refusal.no_such_task(number) }
   var tasks = @tasks.filter((other, _) => other != number)
@@ -159,4 +164,23 @@ fn in_dependency_order(tasks: Tasks) -> Tasks {
 
 spec fn is_part_of(part: Tasks, whole: Tasks) -> Bool {
   every number, task in part { whole.get(number) == task }
+}
+
+pub spec fn is_same_except(number: Number, now: Tasks, was: Tasks) -> Bool {
+  every other: Number { other == number or now.get(other) == was.get(other) }
+}
+
+// These tasks and the links to them are gone, and nothing else has changed.
+pub spec fn is_without(gone: [Number], now: Tasks, was: Tasks) -> Bool {
+  every number: Number {
+    if was.get(number) is some(task) and not gone.has(number) {
+      now.get(number) is some(kept)
+        and kept == Task { ..task, needs: kept.needs }
+        and every needed: Number {
+          kept.needs.has(needed) == (task.needs.has(needed) and not gone.has(needed))
+        }
+    } else {
+      not now.has(number)
+    }
+  }
 }
