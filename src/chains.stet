@@ -1,13 +1,11 @@
 // What the rules about single prerequisites mean for a chain of any length. None of this runs.
 import ./deadlines
 import ./ranking { is_as_urgent }
-import ./task_list { Number, TaskList, Tasks }
+import ./task_list { Number, TaskList, Tasks, is_path }
 
 // Each task in the chain needs the next.
 spec fn is_chain(tasks: Tasks, chain: [Number]) -> Bool {
-  chain.size >= 2 and every at in 1..chain.size {
-    tasks.get(chain[at - 1]) is some(task) and task.needs.has(chain[at])
-  }
+  chain.size >= 2 and is_path(tasks, chain)
 }
 
 pub proof fn no_task_waits_on_itself(list: TaskList, chain: [Number]) {

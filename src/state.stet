@@ -43,6 +43,15 @@ pub fn State.undo(edit self) -> Text {
   claim if succeeds { identical(@steps[..], (old @steps)[..old @steps.size - 1]) }
   claim if fails { identical(self, old self) }
 
+  // It's never refused if the step leads back to a list that was once saved, as `record`'s do.
+  claim every earlier: TaskList {
+    if (old @steps).last() is some(step)
+        and step.reverse(old @list.tasks) == earlier.tasks
+        and earlier.last_number <= old @list.last_number {
+      succeeds
+    }
+  }
+
   step = @steps.last() else fail UndoRefusal.nothing_to_undo
   @list.restore(step.reverse(@list.tasks)) catch _ { fail UndoRefusal.does_not_fit }
   @steps.remove(@steps.size - 1).summary

@@ -82,6 +82,9 @@ pub fn TaskList.is_ready(self, task: Task, today: Date) -> Bool {
 }
 
 pub fn TaskList.add(edit self, task: Task) -> Number {
+  claim succeeds
+    == (old @last_number < Int.max_value()
+      and every needed in task.needs { (old @tasks).has(needed) })
   claim if succeeds { result == old @last_number + 1 and result == @last_number }
   claim if succeeds { not (old @tasks).has(result) and @tasks.get(result) == task }
   claim if succeeds { is_same_except(result, @tasks, old @tasks) }
@@ -91,12 +94,23 @@ pub fn TaskList.add(edit self, task: Task) -> Number {
   if task.needs.has(number) { fail Refusal.no_such_task(number) }
   var tasks = copy @tasks
   tasks[number] = task
+  prove if every needed in task.needs { @tasks.has(needed) } { is_in_dependency_order(tasks) }
   @tasks = in_dependency_order(tasks)
   @last_number = number
   number
 }
 
 pub fn TaskList.replace(edit self, number: Number, task: Task) {
+  // It's only refused if a task is missing, or if the tasks could then be done in no order.
+  claim every order: Tasks {
+    if (old @tasks).has(number)
+        and order.get(number) == task
+        and is_same_except(number, order, old @tasks)
+        and is_in_dependency_order(order) {
+      succeeds
+    }
+  }
+
   claim if succeeds { (old @tasks).has(number) and @tasks.get(number) == task }
   claim is_same_except(number, @tasks, old @tasks) and @last_number == old @last_number
   claim if fails { identical(self, old self) }
@@ -109,19 +123,45 @@ pub fn TaskList.replace(edit self, number: Number, task: Task) {
 
 // Whatever needed the task no longer does.
 pub fn TaskList.remove(edit self, number: Number) {
+  claim succeeds == (old @tasks).has(number)
   claim if succeeds { not @tasks.has(number) }
   claim if succeeds { is_without([number], @tasks, old @tasks) }
   claim if fails { identical(self, old self) }
 
   if not @tasks.has(number) { fail Refusal.no_such_task(number) }
-  var tasks = @tasks.filter((other, _) => other != number)
-  for _, edit task in tasks { task.needs.retain(needed => needed != number) }
-  @tasks = in_dependency_order(tasks)
+  @tasks = without(@tasks, number)
+}
+
+fn without(tasks: Tasks, gone: Number) -> Tasks {
+  proved require is_in_dependency_order(tasks)
+  claim is_without([gone], result, tasks) and is_in_dependency_order(result)
+
+  var kept: Tasks = Map()
+  for at in 0..tasks.size {
+    invariant is_in_dependency_order(kept)
+    invariant every number: Number {
+      kept.has(number) == (number != gone and tasks.position(number) is some(place) and place < at)
+    }
+
+    invariant every number, task in kept {
+      tasks.get(number) is some(was) and is_unlinked([gone], task, was)
+    }
+
+    if tasks.key_at(at) == gone { continue }
+    task = tasks.value_at(at)
+    kept[tasks.key_at(at)] = Task { ..task, needs: task.needs.filter(needed => needed != gone) }
+  }
+
+  kept
 }
 
 // Goes back to earlier tasks. The numbers given out since then stay used.
 pub fn TaskList.restore(edit self, tasks: Tasks) {
   claim if succeeds { @tasks == tasks }
+  claim if can_be_ordered(tasks) and every number, _ in tasks { number <= old @last_number } {
+    succeeds
+  }
+
   claim if fails { identical(self, old self) }
 
   if tasks.keys().first_where(number => number > @last_number) is some(unknown) {
@@ -135,6 +175,9 @@ pub fn TaskList.restore(edit self, tasks: Tasks) {
 // there's a circle.
 fn in_dependency_order(tasks: Tasks) -> Tasks {
   claim if succeeds { result == tasks and is_in_dependency_order(result) }
+  claim if fails Refusal.circle(numbers) { is_circle(tasks, numbers) }
+  claim if fails Refusal.no_such_task(number) { not tasks.has(number) }
+  claim if can_be_ordered(tasks) { succeeds }
 
   var ordered: Tasks = Map()
   for start, _ in tasks {
@@ -147,6 +190,10 @@ fn in_dependency_order(tasks: Tasks) -> Tasks {
       invariant is_in_dependency_order(ordered) and is_part_of(ordered, tasks)
       invariant is_part_of(placed_before, ordered)
       invariant ordered.has(start) or path.first() == start
+      invariant is_path(tasks, path) and (path.is_empty() or path[0] == start)
+      invariant every order: Tasks {
+        if order == tasks and is_in_dependency_order(order) { leads_backward(order, path) }
+      }
 
       task = tasks.get(number) else fail Refusal.no_such_task(number)
       if task.needs.first_where(needed => not ordered.has(needed)) is some(unplaced) {
@@ -174,13 +221,42 @@ pub spec fn is_same_except(number: Number, now: Tasks, was: Tasks) -> Bool {
 pub spec fn is_without(gone: [Number], now: Tasks, was: Tasks) -> Bool {
   every number: Number {
     if was.get(number) is some(task) and not gone.has(number) {
-      now.get(number) is some(kept)
-        and kept == Task { ..task, needs: kept.needs }
-        and every needed: Number {
-          kept.needs.has(needed) == (task.needs.has(needed) and not gone.has(needed))
-        }
+      now.get(number) is some(kept) and is_unlinked(gone, kept, task)
     } else {
       not now.has(number)
+    }
+  }
+}
+
+spec fn is_unlinked(gone: [Number], now: Task, was: Task) -> Bool {
+  now == Task { ..was, needs: now.needs } and every needed: Number {
+    now.needs.has(needed) == (was.needs.has(needed) and not gone.has(needed))
+  }
+}
+
+// No prerequisite is missing, and there's an order in which all the tasks could be done.
+pub spec fn can_be_ordered(tasks: Tasks) -> Bool {
+  any order: Tasks { order == tasks and is_in_dependency_order(order) }
+}
+
+// Each of these tasks needs the next.
+pub spec fn is_path(tasks: Tasks, path: [Number]) -> Bool {
+  every at in 1..path.size {
+    tasks.get(path[at - 1]) is some(task) and task.needs.has(path[at])
+  }
+}
+
+spec fn is_circle(tasks: Tasks, path: [Number]) -> Bool {
+  is_path(tasks, path)
+    and path.last() is some(last)
+    and tasks.get(last) is some(task)
+    and task.needs.has(path[0])
+}
+
+spec fn leads_backward(order: Tasks, path: [Number]) -> Bool {
+  every later in 0..path.size {
+    order.position(path[later]) is some(place) and every earlier in 0..later {
+      order.position(path[earlier]) is some(above) and place < above
     }
   }
 }
