@@ -1,5 +1,5 @@
 // What the rules about single prerequisites mean for a chain of any length. None of this runs.
-import ./deadlines
+import ./plan { Plan }
 import ./ranking { is_as_urgent }
 import ./task_list { Number, TaskList, Tasks, is_path }
 
@@ -24,10 +24,13 @@ proof fn chains_lead_backward(list: TaskList, chain: [Number]) {
   if chain.size > 2 { chains_lead_backward(list, chain[1..]) }
 }
 
-pub proof fn a_prerequisite_is_at_least_as_urgent(list: TaskList, chain: [Number]) {
-  require is_chain(list.tasks, chain)
-  require every number in chain { list.tasks.get(number) is some(task) and not task.is_done }
-  claim is_as_urgent(deadlines.work_out(list), chain[chain.size - 1], chain[0])
+pub proof fn a_prerequisite_is_at_least_as_urgent(plan: Plan, chain: [Number]) {
+  require is_chain(plan.list.tasks, chain)
+  require every number in chain {
+    plan.list.tasks.get(number) is some(task) and not task.is_done
+  }
 
-  if chain.size > 2 { a_prerequisite_is_at_least_as_urgent(list, chain[1..]) }
+  claim is_as_urgent(plan.deadlines, chain[chain.size - 1], chain[0])
+
+  if chain.size > 2 { a_prerequisite_is_at_least_as_urgent(plan, chain[1..]) }
 }

@@ -12,12 +12,7 @@ pub data Deadline {
 pub type Deadlines = Map<Number, Deadline>
 
 pub fn work_out(list: TaskList) -> Deadlines {
-  // Starting by then is soon enough for the task's own due date, and for all that waits on it.
-  claim meets_due_dates(list.tasks, result)
-  claim every number, _ in list.tasks { is_passed_back(list.tasks, result, number) }
-
-  // It's no sooner than it has to be.
-  claim every number, deadline in result { is_forced(list.tasks, result, number, deadline) }
+  claim are_latest(list.tasks, result)
 
   var deadlines = own_deadlines(list.tasks)
 
@@ -90,6 +85,14 @@ fn own_deadlines(tasks: Tasks) -> Deadlines {
 // depend on the order in which tasks are stored.
 fn Deadline.is_tighter(self, other: Deadline) -> Bool {
   (@start_by, Int(@via else 0)) < (other.start_by, Int(other.via else 0))
+}
+
+// Starting by its deadline is soon enough for a task's own due date, and for all that waits on it.
+// And no deadline is sooner than it has to be.
+pub spec fn are_latest(tasks: Tasks, deadlines: Deadlines) -> Bool {
+  meets_due_dates(tasks, deadlines)
+    and (every number, _ in tasks { is_passed_back(tasks, deadlines, number) })
+    and (every number, deadline in deadlines { is_forced(tasks, deadlines, number, deadline) })
 }
 
 // The task is done, or it's finished by this time if it starts at its deadline.

@@ -7,7 +7,7 @@ import ./task_list { Number, Task, TaskList, Tasks }
 pub type Finishes = Map<Number, WorkTime>
 
 pub fn soonest_finishes(list: TaskList, today: Date) -> Finishes {
-  claim every number, task in list.tasks { is_soonest(result, number, task, today) }
+  claim are_soonest(list.tasks, result, today)
 
   var finishes: Finishes = Map()
   for at in 0..list.tasks.size {
@@ -38,6 +38,11 @@ fn soonest_start(task: Task, finishes: Finishes, today: Date) -> WorkTime {
   }
 
   start
+}
+
+pub spec fn are_soonest(tasks: Tasks, finishes: Finishes, today: Date) -> Bool {
+  (every number, task in tasks { is_soonest(finishes, number, task, today) })
+    and (every number, _ in finishes { tasks.has(number) })
 }
 
 spec fn is_soonest(finishes: Finishes, number: Number, task: Task, today: Date) -> Bool {

@@ -11,8 +11,12 @@ pub type Plan {
   pub readonly deadlines: Deadlines,
   pub readonly finishes: Finishes,
 }
+  claim deadlines.are_latest(@list.tasks, @deadlines)
+  claim forecast.are_soonest(@list.tasks, @finishes, @today)
 
 pub fn Plan.new(take list: TaskList, today: Date) -> Plan {
+  claim identical(result.list, old list) and result.today == today
+
   Plan {
     deadlines: deadlines.work_out(list),
     finishes: forecast.soonest_finishes(list, today),

@@ -2,6 +2,7 @@
 import graph
 import time { Date }
 import ./deadlines { Deadline, Deadlines }
+import ./plan { Plan }
 import ./task_list { Number, TaskList, Tasks }
 
 pub data Choice {
@@ -11,26 +12,44 @@ pub data Choice {
   estimate: Int,
 }
 
-pub fn rank(list: TaskList, deadlines: Deadlines, today: Date) -> List<Choice> {
-  // Just the tasks that are ready are recommended.
-  claim every choice in result { can_start(list.tasks, choice.number, today) }
-  claim every number, _ in list.tasks {
-    if can_start(list.tasks, number, today) { result.any(choice => choice.number == number) }
+pub fn rank(plan: Plan) -> List<Choice> {
+  // Just the tasks that are ready are recommended, each of them once.
+  claim every choice in result { can_start(plan.list.tasks, choice.number, plan.today) }
+  claim every number, _ in plan.list.tasks {
+    if can_start(plan.list.tasks, number, plan.today) {
+      result.any(choice => choice.number == number)
+    }
   }
+
+  claim result.all_distinct(choice => choice.number)
 
   // No task comes after one that's less urgent.
   claim every later in 0..result.size {
     every earlier in 0..later {
-      is_as_urgent(deadlines, result[earlier].number, result[later].number)
+      is_as_urgent(plan.deadlines, result[earlier].number, result[later].number)
     }
   }
 
+  // Ties are broken as README.md says, and the reason that `why` gives is true.
+  claim every later in 0..result.size {
+    every earlier in 0..later {
+      result[earlier].advantage_over(result[later]).holds(result[earlier], result[later])
+    }
+  }
+
+  claim every choice in result {
+    choice.deadline == plan.deadlines.get(choice.number)
+      and plan.list.tasks.get(choice.number) is some(task)
+      and choice.estimate == task.estimate
+  }
+
+  list = plan.list
   waiting = waiting_on(list)
   choices = list.tasks.keys()
-    .filter(number => list.is_ready(list.tasks[number], today))
+    .filter(number => list.is_ready(list.tasks[number], plan.today))
     .map(number => Choice {
       number,
-      deadline: deadlines.get(number),
+      deadline: plan.deadlines.get(number),
       held_up: held_up_by(number, waiting).size,
       estimate: list.tasks[number].estimate,
     })
@@ -38,7 +57,6 @@ pub fn rank(list: TaskList, deadlines: Deadlines, today: Date) -> List<Choice> {
   choices.sorted_by(choice => choice.sort_key())
 }
 
-// `advantage_over` puts this order into words, so change the two together.
 fn Choice.sort_key(self) -> (Bool, Int, Int, Int, Int) {
   (@deadline is none, @deadline?.start_by else 0, -@held_up, @estimate, @number)
 }
@@ -51,6 +69,22 @@ pub fn Choice.advantage_over(self, lower: Choice) -> Advantage {
   if @deadline?.start_by != lower.deadline?.start_by { return :starts_sooner }
   if @held_up != lower.held_up { return :holds_up_more }
   if @estimate != lower.estimate { :is_quicker } else { :is_older }
+}
+
+spec fn Advantage.holds(self, higher: Choice, lower: Choice) -> Bool {
+  ties = higher.deadline?.start_by == lower.deadline?.start_by
+  match self {
+    :has_deadline => higher.deadline is not none and lower.deadline is none
+    :starts_sooner => higher.deadline is some(own)
+      and lower.deadline is some(other)
+      and own.start_by < other.start_by
+    :holds_up_more => ties and higher.held_up > lower.held_up
+    :is_quicker => ties and higher.held_up == lower.held_up and higher.estimate < lower.estimate
+    :is_older => ties
+      and higher.held_up == lower.held_up
+      and higher.estimate == lower.estimate
+      and higher.number < lower.number
+  }
 }
 
 // For each task, the open tasks that need it directly.

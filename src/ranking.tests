@@ -1,10 +1,7 @@
 import ./helpers { january, list_of, needing, taking }
 import ./task_list { Task }
 
-fn ranked(tasks: [Task]) -> List<Choice> {
-  list = list_of(tasks)
-  rank(list, deadlines.work_out(list), january(6))
-}
+fn ranked(tasks: [Task]) -> List<Choice> { rank(Plan.new(list_of(tasks), january(6))) }
 
 fn order(tasks: [Task]) -> List<Number> { ranked(tasks).map(choice => choice.number) }
 

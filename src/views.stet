@@ -34,7 +34,7 @@ fn event_text(plan: Plan, number: Number, event: Event) -> Text {
 
 // The first `count` of the tasks that are ready, each with its reason, and a line about the rest.
 pub fn recommendations(plan: Plan, count: Int) -> Text {
-  choices = ranking.rank(plan.list, plan.deadlines, plan.today)
+  choices = ranking.rank(plan)
   var rows = List<List<Text>>()
   for index, choice in choices.first_items(min(count, choices.size)) {
     task = plan.list.tasks[choice.number]
@@ -111,7 +111,7 @@ fn soonest_text(plan: Plan, number: Number) -> Text {
 
 // Compares a task with its neighbors in the ranking. One that isn't ready has no place there.
 fn place_text(plan: Plan, number: Number) -> Text {
-  choices = ranking.rank(plan.list, plan.deadlines, plan.today)
+  choices = ranking.rank(plan)
   at = choices.find_where(choice => choice.number == number) else return ""
   var text = "\nRanked {at + 1} of {choices.size}.\n"
   if at > 0 {
