@@ -24,6 +24,15 @@ pub fn starting_day(start: WorkTime) -> Int { start.floor_div(minutes_per_day) }
 // Returns the day number on which work that ends at this time is finished.
 pub fn finishing_day(finish: WorkTime) -> Int { finish.ceil_div(minutes_per_day) - 1 }
 
+// Each day holds eight hours, with no gap or overlap, and a time is shown on the day that holds it.
+pub proof fn days_divide_working_time(date: Date, other: Date, moment: WorkTime) {
+  claim end_of(date) - start_of(date) == 480
+  claim (date < other) == (end_of(date) <= start_of(other))
+  claim if other.day_number() == date.day_number() + 1 { start_of(other) == end_of(date) }
+  claim (starting_day(moment) == date.day_number()) == (start_of(date) <= moment < end_of(date))
+  claim (finishing_day(moment) == date.day_number()) == (start_of(date) < moment <= end_of(date))
+}
+
 table Unit | letter: Str | minutes: Int {
   day      | "d"         | minutes_per_day
   hour     | "h"         | 60

@@ -1,9 +1,8 @@
 // Chooses the tasks that can be started today, and puts them in order.
 import graph
-import time { Date }
 import ./deadlines { Deadline, Deadlines }
 import ./plan { Plan }
-import ./task_list { Number, TaskList, Tasks }
+import ./task_list { Number, TaskList, can_start }
 
 pub data Choice {
   number: Number,
@@ -102,14 +101,6 @@ pub fn waiting_on(list: TaskList) -> Waiting {
 
 pub fn held_up_by(number: Number, waiting: Waiting) -> Set<Number> {
   graph.reachable(waiting.get(number) else [], each => waiting.get(each) else [])
-}
-
-spec fn can_start(tasks: Tasks, number: Number, today: Date) -> Bool {
-  task = tasks.get(number) else return false
-  if task.hidden_until is some(first_day) and today < first_day { return false }
-  not task.is_done and every needed in task.needs {
-    tasks.get(needed) is some(prerequisite) and prerequisite.is_done
-  }
 }
 
 // Urgency is the latest time that a task can start. One with no deadline is the least urgent.

@@ -81,6 +81,14 @@ pub fn TaskList.is_ready(self, task: Task, today: Date) -> Bool {
   not task.is_done and not task.is_hidden(today) and not @is_blocked(task)
 }
 
+pub spec fn can_start(tasks: Tasks, number: Number, today: Date) -> Bool {
+  task = tasks.get(number) else return false
+  if task.hidden_until is some(first_day) and today < first_day { return false }
+  not task.is_done and every needed in task.needs {
+    tasks.get(needed) is some(prerequisite) and prerequisite.is_done
+  }
+}
+
 pub fn TaskList.add(edit self, task: Task) -> Number {
   claim succeeds
     == (old @last_number < Int.max_value()
