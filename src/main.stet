@@ -116,7 +116,7 @@ fn update_tasks<E>(folder: Path, today: Date, action: fn(edit State) -> Text fai
     before = news.standings(Plan.new(saved.list, today))
     confirmation = action(edit saved)
     plan = Plan.new(saved.list, today)
-    news.observe(edit saved.known, news.standings(plan))
+    news.observe(edit saved.known, plan)
     effects = news.since(before, plan)
     if effects.is_empty() {
       confirmation

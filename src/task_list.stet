@@ -81,6 +81,10 @@ pub fn TaskList.is_ready(self, task: Task, today: Date) -> Bool {
   not task.is_done and not task.is_hidden(today) and not @is_blocked(task)
 }
 
+pub spec fn is_open(tasks: Tasks, number: Number) -> Bool {
+  tasks.get(number) is some(task) and not task.is_done
+}
+
 pub spec fn can_start(tasks: Tasks, number: Number, today: Date) -> Bool {
   task = tasks.get(number) else return false
   if task.hidden_until is some(first_day) and today < first_day { return false }
