@@ -51,6 +51,26 @@ claim before storage.save(_, now) {
   last storage.load returned was and now.list.last_number >= was.list.last_number
 }
 
+// Everything is worked out for the day on which the command runs.
+claim before Plan.new(_, day) { last local_date returned today and day == today }
+
+// No save loses news. It's carried over, unless a session has just printed all of it.
+claim before storage.save(_, now) {
+  last storage.load returned was
+    and last Plan.new returned plan
+    and identical(plan.list, now.list)
+    and if views.session called {
+      identical(now.list, was.list)
+        and news.describes(now.known, plan)
+        and last views.session(shown, items, _) returned text
+        and identical(shown, plan)
+        and news.is_the_news(items, was.known, plan)
+        and io.write_stdout(text.bytes) returned _
+    } else {
+      news.carries_over(now.known, was.known, plan)
+    }
+}
+
 claim never uses files except [files.read, io.make_folders, io.lock, storage.save]
 
 fn local_date() -> Date { zone.local(system.time_zone()).to_local(Clock.now()).date }
@@ -79,14 +99,7 @@ fn run(options: Options) {
 fn start_session(folder: Path, today: Date, top: Top) {
   storage.update(folder, (edit saved) => {
     plan = Plan.new(saved.list, today)
-    items = news.since(saved.known, plan)
-    opening = if items.is_empty() {
-      ""
-    } else {
-      "Since your last session:\n{views.news_table(plan, items)}\n"
-    }
-
-    io.write_stdout(opening + views.recommendations(plan, top))
+    io.write_stdout(views.session(plan, news.since(saved.known, plan), top))
     saved.known = news.standings(plan)
   })
 }

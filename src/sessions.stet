@@ -1,5 +1,6 @@
 // What the claims in news.stet mean over any number of changes between two sessions. None of this
-// runs. `moments` has the plan at the last session, and after each change since.
+// runs. `moments` has the plan at the last session, and after each change since. main.stet claims
+// that each save takes the step in one of the first two lemmas.
 import ./news { Item, Standings, noted, standing_in, tells }
 import ./plan { Plan }
 import ./task_list { Number, can_start, is_open }

@@ -8,6 +8,12 @@ import ./plan { Plan }
 import ./ranking { Advantage, Choice }
 import ./task_list { Number, Task, TaskList }
 
+pub fn session(plan: Plan, items: [Item], count: Int) -> Text {
+  advice = recommendations(plan, count)
+  if items.is_empty() { return advice }
+  "Since your last session:\n{news_table(plan, items)}\n{advice}"
+}
+
 pub fn news_table(plan: Plan, items: [Item]) -> Text {
   rows: List<List<Text>> = items.map(item => {
     events = item.events.map(event => event_text(plan, item.number, event))
@@ -33,7 +39,7 @@ fn event_text(plan: Plan, number: Number, event: Event) -> Text {
 }
 
 // The first `count` of the tasks that are ready, each with its reason, and a line about the rest.
-pub fn recommendations(plan: Plan, count: Int) -> Text {
+fn recommendations(plan: Plan, count: Int) -> Text {
   choices = ranking.rank(plan)
   var rows = List<List<Text>>()
   for index, choice in choices.first_items(min(count, choices.size)) {
