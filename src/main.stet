@@ -51,6 +51,14 @@ claim before storage.save(_, now) {
   last storage.load returned was and now.list.last_number >= was.list.last_number
 }
 
+// Whatever a run does to the tasks, one undo reverses it, unless it's an undo itself.
+claim before storage.save(_, now) { last storage.load returned was and now.is_one_step_from(was) }
+
+// A change is saved before it's confirmed.
+claim before Console.print(_) {
+  if update_tasks called { storage.save returned _ }
+}
+
 // Everything is worked out for the day on which the command runs.
 claim before Plan.new(_, day) { last local_date returned today and day == today }
 
@@ -144,6 +152,12 @@ fn report(exit_code: u8, message: Str) -> u8 {
 }
 
 fn main() -> u8 {
+  // A command that's refused saves nothing.
+  claim if result == refused or result == bad_usage { storage.save never called }
+
+  // With two saves, a crash could leave half of a command, or an undo reverse half of one.
+  claim before storage.save(_, _) { not storage.save called }
+
   options = cli.read<Options>("next") catch e { return cli.report(e) }
   run(options) catch e {
     return match e {

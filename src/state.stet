@@ -2,7 +2,7 @@
 import json { Json }
 import ./history { Step }
 import ./news { Standings }
-import ./task_list { TaskList }
+import ./task_list { Number, TaskList }
 
 pub type State {
   pub readonly list: TaskList,
@@ -29,6 +29,7 @@ pub fn State.record(edit self, take changed: TaskList, summary: Str) {
   claim @list.tasks == (old changed).tasks and @list.last_number == (old changed).last_number
   claim @steps.size == old @steps.size + 1 and identical(@steps[..@steps.size - 1], old @steps[..])
   claim @steps.last() is some(step) and step.reverse(@list.tasks) == old @list.tasks
+  claim @undoes_to(old self)
 
   @steps.push(history.step_between(@list.tasks, changed.tasks, summary))
   @list = changed
@@ -41,6 +42,7 @@ pub fn State.undo(edit self) -> Text {
   }
 
   claim if succeeds { identical(@steps[..], (old @steps)[..old @steps.size - 1]) }
+  claim if succeeds { (old self).undoes_to(self) }
   claim if fails { identical(self, old self) }
 
   // It's never refused if the step leads back to a list that was once saved, as `record`'s do.
@@ -55,4 +57,18 @@ pub fn State.undo(edit self) -> Text {
   step = @steps.last() else fail UndoRefusal.nothing_to_undo
   @list.restore(step.reverse(@list.tasks)) catch _ { fail UndoRefusal.does_not_fit }
   @steps.remove(@steps.size - 1).summary
+}
+
+pub spec fn State.is_one_step_from(self, was: State) -> Bool {
+  (identical(@list, was.list) and identical(@steps, was.steps))
+    or @undoes_to(was)
+    or was.undoes_to(self)
+}
+
+pub spec fn State.undoes_to(self, earlier: State) -> Bool {
+  @steps.last() is some(step)
+    and (every number: Number {
+      step.earlier(@list.tasks, number) == earlier.list.tasks.get(number)
+    })
+    and identical(@steps[..@steps.size - 1], earlier.steps[..])
 }

@@ -21,6 +21,9 @@ pub fn load(folder: Path) -> State {
 
 // Changes the saved state while other runs wait. If `change` fails, nothing is saved.
 pub fn update<R, E>(folder: Path, change: fn(edit State) -> R fails E) -> R {
+  claim before load(_) { io.lock returned _ } except [change]
+  claim if succeeds { save returned _ }
+
   io.make_folders(folder)
   _lock = io.lock("{folder}/")
   var current = load(folder)
@@ -30,5 +33,7 @@ pub fn update<R, E>(folder: Path, change: fn(edit State) -> R fails E) -> R {
 }
 
 fn save(folder: Path, current: State) {
+  claim if succeeds { io.save_private returned _ }
+
   io.save_private("{folder}/tasks.json", json.encode(current) + "\n")
 }

@@ -48,6 +48,9 @@ pub type TaskList { pub readonly tasks: Tasks, pub readonly last_number: Count }
   claim is_in_dependency_order(@tasks)
   claim every number, _ in @tasks { number <= @last_number }
   claim every method { @last_number >= old @last_number }
+  claim every method except [restore] {
+    every number, _ in @tasks { (old @tasks).has(number) or number > old @last_number }
+  }
 
 // Reading tests those claims, so a file with a circle in it is refused.
 pub TaskList is Json
