@@ -132,6 +132,16 @@ test "ready tasks are ranked, each with its reason" with scenarios {
   })
 }
 
+test "a session shows ten tasks, but all of its news" with scenarios {
+  with_tool(() => {
+    for _ in 0..11 { _ = next("add Task --hide-until tomorrow") }
+    move_clock(24h)
+    printed = next("")
+    expect printed.count("woke up") == 11 and printed.count("no deadline") == 10
+    expect printed.ends_with("11 ready, 0 blocked, 0 hidden.")
+  })
+}
+
 test "why traces a deadline, and compares a task with its neighbors" with scenarios {
   with_tool(() => {
     add_release_tasks()
@@ -323,6 +333,33 @@ test "NEXT_DIR and XDG_DATA_HOME choose another list" with scenarios {
   })
 }
 
+test "a bad argument or setting exits with 2, and doesn't use up the news" with scenarios {
+  with_tool(() => {
+    _ = next("add One --due today")
+    expect_refusal("--top 0", 2, "--top must be at least 1 (see --help)")
+    expect_refusal("HOME= list", 2, "HOME: it isn't set, and nor is NEXT_DIR")
+    expect run_command("TZ=No/Where --top 1").exit_code == 2
+    expect session_news() == "#1  One  has to start today"
+  })
+}
+
+test "the last number is given out once" with scenarios {
+  with_tool(() => {
+    write_file(saved_file, `{"list":{"tasks":[],"last_number":9223372036854775806}}`)
+    expect next("add Last") == "Added #9223372036854775807 Last"
+    _ = next("undo")
+    expect_refusal("add More", 1, "every task number has been used")
+  })
+}
+
+test "a plan may run off both ends of the calendar" with scenarios {
+  with_tool(() => {
+    _ = next("add Huge -e 3652425d --due 0000-01-01 --hide-until 9999-12-31")
+    expect session_news().ends_with("finished a day after the year 9999 at the soonest")
+    expect next("why 1").ends_with("start by a day before the year 0, due Sat 0000-01-01")
+  })
+}
+
 test "a damaged file is reported, and never overwritten" with scenarios {
   with_tool(() => {
     _ = next("add One")
@@ -367,6 +404,18 @@ test "whatever fails, a change is saved whole or not at all" with scenarios {
   with_tool(() => {
     _ = next("add One")
     check_all_or_nothing("add Two --blocks 1", reads: ["list"])
+  })
+}
+
+test "whatever fails, a command on several tasks or an undo is saved whole or not at all"
+    with scenarios {
+  with_tool(() => {
+    _ = next("add One")
+    command = each("done 1 2", "delete 1 2", "undo")
+
+    // An undo may be run twice, so it's given just one change to reverse.
+    if command != "undo" { _ = next("add Two --needs 1") }
+    check_all_or_nothing(command, reads: ["list"])
   })
 }
 
