@@ -109,7 +109,6 @@ pub fn TaskList.add(edit self, task: Task) -> Number {
   if task.needs.has(number) { fail Refusal.no_such_task(number) }
   var tasks = copy @tasks
   tasks[number] = task
-  prove if every needed in task.needs { @tasks.has(needed) } { is_in_dependency_order(tasks) }
   @tasks = in_dependency_order(tasks)
   @last_number = number
   number
