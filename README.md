@@ -45,24 +45,55 @@ Tasks are kept in tasks.json, in `$NEXT_DIR`, or else `$XDG_DATA_HOME/next`, or 
 that file can't be read or saved. NOTES.md has the finer rules.
 
 ## What's proved
-- The ranking holds no task that's blocked, hidden or done, and every task that's ready. No task is
-  ranked below one that can start later.
+The proofs cover calls that return, so they don't rule out a panic or an endless loop.
+
+**The ranking**
+- It holds each ready task once, and none that's blocked, hidden or done. No task is ranked below
+  one that can start later, by the deadlines of that same list.
+- Ties are broken as above, and the reason found for one task's place over another is true.
+  Counting the tasks that each holds up is only tested.
 - An open prerequisite is at least as urgent as any open task that waits on it, along any chain of
   open tasks.
+
+**Deadlines,** given that tasks don't compete for hours
 - A task's latest start is early enough for its own due date and for all that waits on it, and is
   no earlier than one of those forces. Its soonest finish is the first that today, its hiding and
   its prerequisites allow.
-- No list of tasks has a circle. A saved file is checked for one each time that it's read.
+- No schedule finishes a late task on time, and one schedule finishes all the others on time.
+- A task is urgent just if it's ready and its latest start is before tomorrow. Putting it off until
+  tomorrow misses a due date. If nothing is urgent, doing nothing today makes no more tasks late.
+
+**The news** compares the present with the last session, and with the moment after each change since.
+- It calls a task unblocked just if it's ready and was blocked at one of those times, and woken just
+  if it's open and shown and was hidden at one. It calls a task urgent or late just if it is now,
+  and wasn't at one of them.
+- Every run that saves carries the news over, unless it's a session that has already printed the
+  page made from that news. Putting the news into words on that page is only tested.
+
+**Changes**
+- No list of tasks has a circle, and a circle that's reported is real.
+- Adding or replacing a task leaves all the others alone, and removing one takes only the links to
+  it. The list refuses those only for a missing task, a circle, or running out of numbers. That each
+  command asks it for the right changes is only tested.
 - A new task's number is higher than any given out before, and no run lowers that mark.
-- An undo that succeeds brings back exactly the tasks from before the change.
+- Each command that changes the tasks, other than undo, saves one step of undo. Undoing that step
+  isn't refused, and brings back exactly the tasks from before it.
+- A run that exits with 1 or 2 saves nothing. Any other saves at most once, and a change is saved
+  before it's confirmed.
+
+What's said of several runs supposes that each reads what the last one saved, with no edit by hand.
+
+## What's checked as it runs
+Each time that the file is read, it's checked for a circle, a missing prerequisite, a number above
+the mark, and a bad title or estimate. What an undo would bring back is checked too.
 
 ## What's only tested
-- The news, and calling a task urgent or late from the times above.
-- The order of ties, and all that's printed.
-- Reading dates and estimates, and converting between dates and working time.
-- That each command makes the change that it names, that only a real circle is refused as one, that
-  undo isn't refused, and that a refused command saves nothing.
+- All that's printed, including "As a result", "Can't be on time", and which due date is named when
+  two are equally pressing.
+- Reading the command line, with its dates and estimates, and finding today's date.
+- That the file reads back as it was saved.
 - That a crash, a failing disk or a second terminal loses no confirmed change.
 
-The tests compare the whole program with a plain model, on generated commands over several days,
-and run each command on 10,000 tasks, where none takes over a second.
+The tests run generated commands, with every option, over many days, and compare all that's printed
+but its spacing with a plain model. They also run each command on 10,000 tasks. Timed by hand, none
+of those takes over a second.
