@@ -76,7 +76,7 @@ The proofs cover calls that return, so they don't rule out a panic or an endless
   it. The list refuses those only for a missing task, a circle, or running out of numbers. That each
   command asks it for the right changes is only tested.
 - A new task's number is higher than any given out before, and no run lowers that mark.
-- Each command that changes the tasks, other than undo, saves one step of undo. Undoing that step
+- Every save that changes the tasks adds one step of undo, or else undoes the latest. Undoing a step
   isn't refused, and brings back exactly the tasks from before it.
 - A run that exits with 1 or 2 saves nothing. Any other saves at most once, and a change is saved
   before it's confirmed.
