@@ -4,6 +4,7 @@ import server/scenarios {
   CommandResult, check_all_or_nothing, check_concurrent, move_clock, read_file, run_command,
   start_command, write_file,
 }
+import sim
 import ./helpers { january }
 import ./model { Model, Refused }
 import ./steps { Step }
@@ -397,6 +398,30 @@ test "two commands at once act as if one ran after the other" (
     _ = next("add One")
     _ = next("add Waiting --needs 1")
     check_concurrent(first.arguments, second.arguments)
+  })
+}
+
+test "a run that's overtaken at midnight doesn't bring back old news" with scenarios {
+  with_tool(() => {
+    _ = next("add One --hide-until tomorrow")
+    command = each("", "add Two")
+    operation = each(1..=30)
+    (slow, overtaker) = sim.pause_at_file_operation(
+      operation,
+      1m,
+      () => next(command),
+      _ => {
+        move_clock(24h)
+        session = start_command("")
+        _ = session.wait_for_exit(1s)  // It can't finish yet if the paused run has the lock.
+        session
+      },
+    )
+
+    if operation == 30 { expect overtaker is none }  // So no operation was left out.
+    session = overtaker else return
+    expect session.wait_for_exit(1m) == 0
+    expect (slow + session.stdout() + next("")).count("woke up") == 1
   })
 }
 
