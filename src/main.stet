@@ -59,8 +59,15 @@ claim before Console.print(_) {
   if update_tasks called { storage.save returned _ }
 }
 
-// Everything is worked out for the day on which the command runs.
-claim before Plan.new(_, day) { last local_date returned today and day == today }
+// The tasks are never judged by a day that had already ended when they were read.
+claim before Plan.new(_, day) { is_fresh(day) }
+claim before views.listing(_, _, day) { is_fresh(day) }
+
+spec fn is_fresh(day: Date) -> Bool {
+  last local_date returned today
+    and day == today
+    and after storage.load(_) returned _ { local_date returned _ }
+}
 
 // No save loses news. It's carried over, unless a session has just printed all of it.
 claim before storage.save(_, now) {
