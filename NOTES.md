@@ -25,6 +25,8 @@ SPEC.md is silent on these. Each has the answer that the program gives today.
 ## Other rules
 - A task is on time if it's finished on its due date, and is shown from its `--hide-until` date on.
 - Today is the date in the local time zone. A weekday's name means the first such day after today.
+- If a command waits past midnight, a date such as `tomorrow` still counts from the day on which it
+  was typed. Everything else goes by the new day.
 - Latest starts are compared to the minute, so of two tasks that are due on one day, the longer is
   ranked first.
 - The news has four kinds: unblocked, woke up, has to start today, and will be late. Each is told

@@ -92,35 +92,37 @@ fn local_date() -> Date { zone.local(system.time_zone()).to_local(Clock.now()).d
 
 fn run(options: Options) {
   folder = storage.folder()
-  today = local_date()
-  command = options.command else return start_session(folder, today, options.top)
+
+  // "tomorrow" counts from when it was typed, even if the command has to wait past midnight.
+  typed_on = local_date()
+  command = options.command else return start_session(folder, options.top)
   output = match command {
     :add(words, details) =>
-      change(folder, today, (edit list) => changes.add(edit list, words, details, today))
+      change(folder, (edit list) => changes.add(edit list, words, details, typed_on))
     :revise(number, details) =>
-      change(folder, today, (edit list) => changes.revise(edit list, number, details, today))
-    :done(numbers) => change(folder, today, (edit list) => changes.finish(edit list, numbers))
-    :reopen(numbers) => change(folder, today, (edit list) => changes.reopen(edit list, numbers))
-    :delete(numbers) => change(folder, today, (edit list) => changes.delete(edit list, numbers))
-    :undo => undo(folder, today)
-    :why(number) => views.explanation(Plan.new(storage.load(folder).list, today), number)
-    :list(which) => views.listing(storage.load(folder).list, which.done, today)
+      change(folder, (edit list) => changes.revise(edit list, number, details, typed_on))
+    :done(numbers) => change(folder, (edit list) => changes.finish(edit list, numbers))
+    :reopen(numbers) => change(folder, (edit list) => changes.reopen(edit list, numbers))
+    :delete(numbers) => change(folder, (edit list) => changes.delete(edit list, numbers))
+    :undo => undo(folder)
+    :why(number) => views.explanation(Plan.new(storage.load(folder).list, local_date()), number)
+    :list(which) => views.listing(storage.load(folder).list, which.done, local_date())
   }
 
   Console.print(output.trim_suffix("\n"))
 }
 
 // This prints before it saves, so that news which couldn't be shown is still news next time.
-fn start_session(folder: Path, today: Date, top: Top) {
+fn start_session(folder: Path, top: Top) {
   storage.update(folder, (edit saved) => {
-    plan = Plan.new(saved.list, today)
+    plan = Plan.new(saved.list, local_date())
     io.write_stdout(views.session(plan, news.since(saved.known, plan), top))
     saved.known = news.standings(plan)
   })
 }
 
-fn change<E>(folder: Path, today: Date, command: fn(edit TaskList) -> Text fails E) -> Text {
-  update_tasks(folder, today, (edit saved) => {
+fn change<E>(folder: Path, command: fn(edit TaskList) -> Text fails E) -> Text {
+  update_tasks(folder, (edit saved) => {
     var list = copy saved.list
     summary = command(edit list)
     if list.tasks == saved.list.tasks { return "Nothing changed." }
@@ -129,18 +131,18 @@ fn change<E>(folder: Path, today: Date, command: fn(edit TaskList) -> Text fails
   })
 }
 
-fn undo(folder: Path, today: Date) -> Text {
+fn undo(folder: Path) -> Text {
   update_tasks(
     folder,
-    today,
     (edit saved) => saved.undo().lines().map(line => "Undone: {line}").join("\n"),
   )
 }
 
 // Saves a change to the tasks, and returns its confirmation and what follows from it. That's also
 // kept for the next session's news.
-fn update_tasks<E>(folder: Path, today: Date, action: fn(edit State) -> Text fails E) -> Text {
+fn update_tasks<E>(folder: Path, action: fn(edit State) -> Text fails E) -> Text {
   storage.update(folder, (edit saved) => {
+    today = local_date()
     before = news.standings(Plan.new(saved.list, today))
     confirmation = action(edit saved)
     plan = Plan.new(saved.list, today)

@@ -425,6 +425,15 @@ test "a run that's overtaken at midnight doesn't bring back old news" with scena
   })
 }
 
+test "a date counts from when it was typed, even if the run waits past midnight" with scenarios {
+  with_tool(() => {
+    _ = next("add One")
+    command = each("add Two --due tomorrow", "edit 1 --due tomorrow")
+    _ = sim.pause_at_file_operation(1, 1m, () => next(command), _ => move_clock(24h))
+    expect next("list").ends_with("ready; due today")
+  })
+}
+
 test "whatever fails, a change is saved whole or not at all" with scenarios {
   with_tool(() => {
     _ = next("add One")
