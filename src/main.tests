@@ -344,6 +344,17 @@ test "a bad argument or setting exits with 2, and doesn't use up the news" with 
   })
 }
 
+test "words aren't dropped from a title for looking like --top" with scenarios {
+  with_tool(() => {
+    expect_refusal(
+      "add Try head -n 3 on the logs",
+      2,
+      "-n or --top can't go with a command (see --help)",
+    )
+    expect next("add -- Try head -n 3 on the logs") == "Added #1 Try head -n 3 on the logs"
+  })
+}
+
 test "the last number is given out once" with scenarios {
   with_tool(() => {
     write_file(saved_file, `{"list":{"tasks":[],"last_number":9223372036854775806}}`)
