@@ -355,6 +355,30 @@ test "words aren't dropped from a title for looking like --top" with scenarios {
   })
 }
 
+// Each option, and the commands that README.md gives it to. A session's is the empty one.
+const option_owners: List<(Text, List<Text>)> = [
+  ("--top 1", [""]),
+  ("--estimate 2h", ["add New", "edit 2"]),
+  ("--due fri", ["add New", "edit 2"]),
+  ("--hide-until fri", ["add New", "edit 2"]),
+  ("--needs 3", ["add New", "edit 2"]),
+  ("--blocks 3", ["add New", "edit 2"]),
+  ("--title New", ["edit 2"]),
+  ("--drop-need 1", ["edit 2"]),
+  ("--done", ["list"]),
+]
+
+test "a command takes its own options, and refuses all the others" with scenarios {
+  with_tool(() => {
+    for setup in ["add One", "add Two --needs 1", "add Three", "done 1"] { _ = next(setup) }
+    command =
+      each("", "add New", "edit 2", "done 2", "reopen 1", "delete 2", "undo", "why 2", "list")
+    for (option, owners) in option_owners {
+      expect run_command("{command} {option}").exit_code == if owners.has(command) { 0 } else { 2 }
+    }
+  })
+}
+
 test "the last number is given out once" with scenarios {
   with_tool(() => {
     write_file(saved_file, `{"list":{"tasks":[],"last_number":9223372036854775806}}`)
