@@ -36,6 +36,8 @@ After `next done 3`, the next session begins:
 
 An estimate is like `30m`, `2h` or `1d4h`, where a day is 8 hours, and it's 1h if you give none. A
 date is `2027-01-15`, `today`, `tomorrow`, `fri`, `+3d` or `+2w`, and `none` clears one.
+Repeat `--needs`, `--blocks` or `--drop-need` for each task. Put a title in quotes if one of its
+words starts with a dash, or after `--` if the first one does.
 
 The task that has to start soonest is ranked first, and those with no deadline last. Ties go to the
 one that holds up more tasks, then to the quicker, and then to the older.

@@ -16,9 +16,9 @@ import ./views
 // A task list that passes deadlines back through prerequisites. With no command, it starts a
 // session: it says what's new since the last one, and what to do next.
 data Options {
-  top: Top = 10,  // how many tasks to recommend
+  top: Top?,  // with no command, how many tasks to recommend, in place of 10
   command: Command?,
-}
+} where top is none or command is none, "-n or --top can't go with a command"
 
 Options is cli.Cli { top as "-n --top COUNT", command as "COMMAND" }
 
@@ -41,6 +41,8 @@ data ListOptions {
 type Top = Int where it >= 1
 type Words = List<Text> where it.size > 0
 type Numbers = List<Number> where it.size > 0
+
+const default_top: Top = 10
 
 const refused: u8 = 1
 const bad_usage: u8 = 2
@@ -95,7 +97,7 @@ fn run(options: Options) {
 
   // "tomorrow" counts from when it was typed, even if the command has to wait past midnight.
   typed_on = local_date()
-  command = options.command else return start_session(folder, options.top)
+  command = options.command else return start_session(folder, options.top else default_top)
   output = match command {
     :add(words, details) =>
       change(folder, (edit list) => changes.add(edit list, words, details, typed_on))

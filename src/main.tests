@@ -362,7 +362,7 @@ const option_owners: List<(Text, List<Text>)> = [
   ("--due fri", ["add New", "edit 2"]),
   ("--hide-until fri", ["add New", "edit 2"]),
   ("--needs 3", ["add New", "edit 2"]),
-  ("--blocks 3", ["add New", "edit 2"]),
+  ("--blocks 4", ["add New", "edit 2"]),
   ("--title New", ["edit 2"]),
   ("--drop-need 1", ["edit 2"]),
   ("--done", ["list"]),
@@ -370,7 +370,10 @@ const option_owners: List<(Text, List<Text>)> = [
 
 test "a command takes its own options, and refuses all the others" with scenarios {
   with_tool(() => {
-    for setup in ["add One", "add Two --needs 1", "add Three", "done 1"] { _ = next(setup) }
+    for setup in ["add One", "add Two --needs 1", "add Three", "add Four", "done 1"] {
+      _ = next(setup)
+    }
+
     command =
       each("", "add New", "edit 2", "done 2", "reopen 1", "delete 2", "undo", "why 2", "list")
     for (option, owners) in option_owners {
