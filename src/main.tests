@@ -1,8 +1,8 @@
 // These tests run the real main on a simulated machine.
 import random
 import server/scenarios {
-  CommandResult, check_all_or_nothing, check_concurrent, move_clock, read_file, run_command,
-  start_command, write_file,
+  CommandResult, check_all_or_nothing, check_concurrent, main_host, move_clock, read_file,
+  run_command, start_command, write_file,
 }
 import sim
 import ./helpers { january }
@@ -415,6 +415,29 @@ test "a damaged file is reported, and never overwritten" with scenarios {
     outcome = run_command("add Three")
     expect outcome.exit_code == 3 and outcome.stderr.contains("tasks.json can't be read")
     expect read_file(saved_file) == damaged
+  })
+}
+
+test "a file that can't be read isn't taken for an empty list" with scenarios {
+  with_tool(() => {
+    _ = next("add One")
+    main_host().edit_disk(disk => { disk.denied = [saved_file] })
+    expect run_command(each("", "list", "why 1", "add Two", "undo"))
+      == CommandResult { exit_code: 3, stderr: "next: \"{saved_file}\": access is denied\n" }
+    main_host().edit_disk(disk => { disk.denied = [] })
+    expect next("list") == "#1  One  1h  ready"
+  })
+}
+
+test "on a full disk, a change fails and a session keeps its news" with scenarios {
+  with_tool(() => {
+    _ = next("add One --due today")
+    main_host().edit_disk(disk => { disk.free_bytes = 0 })
+    expect_refusal("done 1", 3, "\"{saved_file}\": the disk is full")
+    session = run_command("")
+    expect session.exit_code == 3 and session.stdout.contains("has to start today")
+    main_host().edit_disk(disk => { disk.free_bytes = 1_000_000 })
+    expect session_news() == "#1  One  has to start today"
   })
 }
 

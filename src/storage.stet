@@ -14,6 +14,15 @@ pub fn folder() -> Path fails settings.Invalid {
 }
 
 pub fn load(folder: Path) -> State {
+  // Only a missing file counts as an empty list, which the next save would put in the file's place.
+  claim if succeeds {
+    io.read failed io.Error { reason: :missing, .. }
+      or (last io.read returned contents
+        and last json.decode_saved<State>(source) returned found
+        and source == contents
+        and identical(result, found))
+  }
+
   path: Path = "{folder}/tasks.json"
   saved = io.read(path) catch io.Error { reason: :missing, .. } { return State.new() }
   json.decode_saved<State>(saved) catch e { fail Damaged { problem: "{path} can't be read: {e}" } }
@@ -34,6 +43,11 @@ pub fn update<R, E>(folder: Path, change: fn(edit State) -> R fails E) -> R {
 
 fn save(folder: Path, current: State) {
   claim if succeeds { io.save_private returned _ }
+  claim before io.save_private(_, contents) {
+    last json.encode<State>(encoded) returned text
+      and identical(encoded, current)
+      and contents == text.bytes + ['\n']
+  }
 
   io.save_private("{folder}/tasks.json", json.encode(current) + "\n")
 }
