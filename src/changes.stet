@@ -35,6 +35,8 @@ pub AddOptions is cli.Cli {
 }
 
 pub fn add(edit list: TaskList, words: [Text], options: AddOptions, today: Date) -> Text {
+  claim list.reuses_no_number_of(old list)
+
   var task = Task { title: read_title(words.join(" ")), estimate: read_estimate(options.estimate) }
   if options.due is some(due) { task.due = read_date(due, today) }
   if options.hide_until is some(until) { task.hidden_until = read_date(until, today) }
@@ -69,6 +71,8 @@ pub EditOptions is cli.Cli {
 }
 
 pub fn revise(edit list: TaskList, number: Number, options: EditOptions, today: Date) -> Text {
+  claim list.reuses_no_number_of(old list)
+
   var task = list.get(number)
   if options.title is some(title) { task.title = read_title(title) }
   if options.estimate is some(estimate) { task.estimate = read_estimate(estimate) }
@@ -89,6 +93,8 @@ pub fn revise(edit list: TaskList, number: Number, options: EditOptions, today: 
 }
 
 pub fn finish(edit list: TaskList, numbers: [Number]) -> Text {
+  claim list.reuses_no_number_of(old list)
+
   for_each_task(numbers, "Finished", number => {
     task = list.get(number)
     if task.is_done { fail Refusal.already_done(number) }
@@ -98,6 +104,8 @@ pub fn finish(edit list: TaskList, numbers: [Number]) -> Text {
 }
 
 pub fn reopen(edit list: TaskList, numbers: [Number]) -> Text {
+  claim list.reuses_no_number_of(old list)
+
   for_each_task(numbers, "Reopened", number => {
     task = list.get(number)
     if not task.is_done { fail Refusal.not_done(number) }
@@ -107,6 +115,8 @@ pub fn reopen(edit list: TaskList, numbers: [Number]) -> Text {
 }
 
 pub fn delete(edit list: TaskList, numbers: [Number]) -> Text {
+  claim list.reuses_no_number_of(old list)
+
   for_each_task(numbers, "Deleted", number => {
     task = list.get(number)
     list.remove(number)
@@ -120,6 +130,8 @@ fn for_each_task<E>(numbers: [Number], verb: Str, change: fn(Number) -> Title fa
 }
 
 fn block(edit list: TaskList, blocker: Number, waiting: [Number]) {
+  claim list.reuses_no_number_of(old list)
+
   for number in waiting {
     var task = list.get(number)
     task.needs.push_unique(blocker)

@@ -53,6 +53,11 @@ claim before storage.save(_, now) {
   last storage.load returned was and now.list.last_number >= was.list.last_number
 }
 
+// Only an undo brings back a number that was given out before.
+claim before storage.save(_, now) {
+  last storage.load returned was and (was.undoes_to(now) or now.list.reuses_no_number_of(was.list))
+}
+
 // Whatever a run does to the tasks, one undo reverses it, unless it's an undo itself.
 claim before storage.save(_, now) { last storage.load returned was and now.is_one_step_from(was) }
 
@@ -60,6 +65,10 @@ claim before storage.save(_, now) { last storage.load returned was and now.is_on
 claim before Console.print(_) {
   if update_tasks called { storage.save returned _ }
 }
+
+// Nothing is printed ahead of a change, and only a session prints in any other way.
+claim before update_tasks(_, _) { not Console.print called }
+claim never uses Stdout except [Console.print, start_session, cli.read, cli.report]
 
 // The tasks are never judged by a day that had already ended when they were read.
 claim before Plan.new(_, day) { is_fresh(day) }

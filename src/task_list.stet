@@ -48,9 +48,7 @@ pub type TaskList { pub readonly tasks: Tasks, pub readonly last_number: Count }
   claim is_in_dependency_order(@tasks)
   claim every number, _ in @tasks { number <= @last_number }
   claim every method { @last_number >= old @last_number }
-  claim every method except [restore] {
-    every number, _ in @tasks { (old @tasks).has(number) or number > old @last_number }
-  }
+  claim every method except [restore] { @reuses_no_number_of(old self) }
 
 // Reading tests those claims, so a file with a circle in it is refused.
 pub TaskList is Json
@@ -61,6 +59,10 @@ pub spec fn is_in_dependency_order(tasks: Tasks) -> Bool {
       tasks.position(needed) is some(place) and place < at
     }
   }
+}
+
+pub spec fn TaskList.reuses_no_number_of(self, earlier: TaskList) -> Bool {
+  every number, _ in @tasks { earlier.tasks.has(number) or number > earlier.last_number }
 }
 
 pub fn TaskList.new() -> TaskList { TaskList { tasks: Map(), last_number: 0 } }
