@@ -399,6 +399,23 @@ test "a plan may run off both ends of the calendar" with scenarios {
   })
 }
 
+// A file as the program saved it, with every part of the format.
+const sample_file: [u8] = embed "sample_tasks.json"
+
+test "a file that was saved earlier is read, with its news and its undo" with scenarios {
+  with_tool(() => {
+    write_file(saved_file, sample_file)
+    expect next("list") == """
+      #2  Ship "café"  2d  ready; due today
+      #3  Renew        1h  waits for #2; hidden until Sat 2027-01-09
+      """
+    expect session_news() == `#2  Ship "café"  unblocked; has to start today`
+    expect next("undo")
+      == "Undone: Finished #1 Get a key\n\nAs a result:\n#1  Get a key  has to start today"
+    expect next("add Another") == "Added #5 Another"
+  })
+}
+
 test "a damaged file is reported, and never overwritten" with scenarios {
   with_tool(() => {
     _ = next("add One")
