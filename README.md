@@ -77,13 +77,19 @@ The proofs cover calls that return, so they don't rule out a panic or an endless
 - Adding or replacing a task leaves all the others alone, and removing one takes only the links to
   it. The list refuses those only for a missing task, a circle, or running out of numbers. That each
   command asks it for the right changes is only tested.
-- A new task's number is higher than any given out before, and no run lowers that mark.
+- A new task's number is higher than any given out before, and no run lowers that mark. Only an undo
+  brings an old number back.
 - Every save that changes the tasks adds one step of undo, or else undoes the latest. Undoing a step
   isn't refused, and brings back exactly the tasks from before it.
-- A run that exits with 1 or 2 saves nothing. Any other saves at most once, and a change is saved
-  before it's confirmed.
+- A run that exits with 1 or 2 saves nothing. Any other saves at most once, and confirms a change
+  only after saving. That the save holds the change that's confirmed is only tested.
 
-What's said of several runs supposes that each reads what the last one saved, with no edit by hand.
+**Each run**
+- It starts from an empty list only if the file is missing, or holds one.
+- It judges the tasks by a date that it read after them, however long it had to wait.
+
+What's said of several runs is proved a run at a time. It supposes that each reads what the last one
+saved, with no edit by hand.
 
 ## What's checked as it runs
 Each time that the file is read, it's checked for a circle, a missing prerequisite, a number above
@@ -98,4 +104,5 @@ the mark, and a bad title or estimate. What an undo would bring back is checked 
 
 The tests run generated commands, with every option, over many days, and compare all that's printed
 but its spacing with a plain model. They also run each command on 10,000 tasks. Timed by hand, none
-of those takes over a second.
+of those takes over a second. A command takes longer for each task that it names, so finishing all
+10,000 at once takes about 12 s.
